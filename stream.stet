@@ -1,0 +1,113 @@
+// The chunks of a stream, and how much of their time has been downloaded and consumed.
+
+// `sizes` has the chunk's size in bytes at each quality, from the worst quality to the best. A
+// better quality may happen to be smaller, as it sometimes is in variable-bitrate video.
+pub data Chunk { duration: Duration, sizes: List<Int> }
+
+// A position in a chunk's sizes, so 0 is the worst.
+pub type Quality = Size
+
+// Why a list of chunks was refused. The number is the position of the chunk at fault.
+pub type BadChunk =
+  | no_sizes(Size)
+  | different_qualities(Size)
+  | negative_size(Size)
+  | negative_duration(Size)
+  | ends_too_late(Size)
+
+BadChunk is Shown {
+  fn text(self) -> Text {
+    match self {
+      :no_sizes(at) => "chunk {at} has no sizes"
+      :different_qualities(at) => "chunk {at} doesn't have as many sizes as the first chunk"
+      :negative_size(at) => "chunk {at} has a negative size"
+      :negative_duration(at) => "chunk {at} has a negative duration"
+      :ends_too_late(at) => "chunk {at} ends later than a Duration can count"
+    }
+  }
+}
+
+// An attempt to consume a negative time, or more than is buffered.
+pub data NotBuffered { time: Duration, buffered: Duration }
+
+NotBuffered is Shown {
+  fn text(self) -> Text { "can't consume {@time} when {@buffered} is buffered" }
+}
+
+pub type Stream {
+  pub readonly chunks: List<Chunk>,
+  pub readonly quality_count: Size,
+  pub readonly length: Duration,
+
+  // The chunks before this one have been downloaded.
+  pub readonly next: Size = 0,
+  pub readonly downloaded: Duration = 0s,
+  pub readonly consumed: Duration = 0s,
+}
+  claim are_sound(@chunks, @quality_count)
+  claim @length.micros() == total_micros(@chunks)
+  claim @next <= @chunks.size and @downloaded.micros() == total_micros(@chunks[..@next])
+  claim 0s <= @consumed <= @downloaded
+
+pub fn Stream.new(take chunks: List<Chunk>) -> Stream fails BadChunk {
+  claim if succeeds {
+    result.chunks == old chunks and result.next == 0 and result.consumed == 0s
+  }
+
+  quality_count = chunks.first()?.sizes.size else 0
+  var length = 0s
+  for at, chunk in chunks {
+    invariant are_sound(chunks[..at], quality_count)
+    invariant length.micros() == total_micros(chunks[..at])
+
+    if chunk.sizes.is_empty() { fail :no_sizes(at) }
+    if chunk.sizes.size != quality_count { fail :different_qualities(at) }
+    if chunk.sizes.any(size => size < 0) { fail :negative_size(at) }
+    if chunk.duration < 0s { fail :negative_duration(at) }
+
+    // Adding Durations would stop silently at the largest one, and the buffer would lose time.
+    length = Duration.checked_from_micros(length.micros() + chunk.duration.micros())
+      else fail :ends_too_late(at)
+  }
+
+  Stream { chunks, quality_count, length }
+}
+
+pub fn Stream.buffered(self) -> Duration {
+  claim result >= 0s
+  claim result.micros() == total_micros(@chunks[..@next]) - @consumed.micros()
+
+  @downloaded - @consumed
+}
+
+pub fn Stream.is_downloaded(self) -> Bool { @next == @chunks.size }
+
+// Adds the next chunk's time to the buffer.
+pub fn Stream.finish_chunk(edit self) {
+  require @next < @chunks.size
+
+  claim @next == old @next + 1 and @chunks == old @chunks and @consumed == old @consumed
+
+  @downloaded += @chunks[@next].duration
+  @next += 1
+}
+
+pub fn Stream.consume(edit self, time: Duration) fails NotBuffered {
+  claim succeeds == (0s <= time <= (old self).buffered())
+  claim self
+    == if succeeds { Stream { ..old self, consumed: old @consumed + time } } else { old self }
+
+  if not (0s <= time <= @buffered()) { fail NotBuffered { time, buffered: @buffered() } }
+  @consumed += time
+}
+
+pub spec fn total_micros(chunks: [Chunk]) -> Int { chunks.sum(chunk => chunk.duration.micros()) }
+
+pub spec fn are_sound(chunks: [Chunk], quality_count: Int) -> Bool {
+  every chunk in chunks {
+    chunk.duration >= 0s
+      and chunk.sizes.size == quality_count
+      and quality_count > 0
+      and every size in chunk.sizes { size >= 0 }
+  }
+}
