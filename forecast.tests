@@ -1,0 +1,59 @@
+fn after(downloads: [(ByteCount, Span)], history: History = 5) -> Forecast {
+  var forecast = Forecast(77, history)
+  for (bytes, elapsed) in downloads { forecast.record(bytes, elapsed) }
+  forecast
+}
+
+test "the first guess lasts until something is measured" {
+  expect after([]).discounted() == 77
+  expect after([(5_000, 0s)]).discounted() == 77
+  expect after([(5_000, 1s)]).discounted() == 5_000
+}
+
+test "a steady link isn't discounted" {
+  expect after([(1_000, 1s), (3_000, 3s), (500, 500ms)]).discounted() == 1_000
+}
+
+test "a link that slows down is discounted by the shortfall" {
+  // 2,000 bytes were expected in the second download's time, so the error is 1,000 in 2,000.
+  forecast = after([(1_000, 1s), (1_000, 2s)])
+  expect forecast.expected() == 666 and forecast.discounted() == 444
+}
+
+test "a link that speeds up is discounted too, since it's as hard to predict" {
+  forecast = after([(1_000, 1s), (3_000, 1s)])
+  expect forecast.expected() == 2_000 and forecast.discounted() == 1_333
+}
+
+test "old downloads and their errors are forgotten" {
+  var forecast = after([(9_000, 1s), (1_000, 1s), (1_000, 1s), (1_000, 1s)], history: 2)
+  expect forecast.expected() == 1_000 and forecast.discounted() < 1_000
+  forecast.record(1_000, 1s)
+  forecast.record(1_000, 1s)
+  expect forecast.discounted() == 1_000
+}
+
+test "a tiny download that's all latency costs little" {
+  expect after([(1_000_000, 1s), (1_000_000, 1s), (100, 50ms)]).discounted() > 950_000
+}
+
+test "a dead link has the lowest throughput" {
+  expect after([(0, 5s)]).discounted() == 1
+  expect after([(1_000, 1s), (0, 5s)], history: 1).discounted() == 1
+}
+
+test "the largest numbers don't overflow" {
+  var forecast = after([(Int.max_value(), 1us)])
+  expect forecast.discounted() == Int.max_value()
+  forecast.record(0, (1 << 60) * 1us)
+  expect forecast.expected() == 7_999_999 and forecast.discounted() == 1
+}
+
+test "a forecast is never faster than the fastest download" (downloads: List<(ByteCount, Span)>) {
+  rates = downloads
+    .filter(((_, elapsed)) => elapsed > 0s)
+    .map(((bytes, elapsed)) => i128(bytes) * 1_000_000 / elapsed.micros())
+
+  forecast = after(downloads)
+  expect forecast.discounted() <= forecast.expected() <= max(rates.max() else 77, 1)
+}
