@@ -1,0 +1,120 @@
+// Predicts what fetching the next few chunks at given qualities would do to the buffer. Playback is
+// taken to run in real time, and to resume as soon as a late chunk arrives.
+
+import ./stream { Chunk, Quality, are_sound }
+import ./throughput { Span, Throughput, micros_per_second, transfer_micros }
+
+pub data Outlook {
+  chunks: [Chunk],
+  throughput: Throughput,
+  buffered: Span,
+
+  // A download doesn't start until the buffer has drained to this.
+  max_buffer: Span,
+}
+
+// Both are in microseconds: the total time with an empty buffer, and what's buffered at the end.
+pub data Prediction { stall: i128, buffered: i128 }
+
+pub fn Outlook.predict(self, qualities: [Quality]) -> Prediction {
+  proved require @is_sound() and @is_plan(qualities)
+
+  claim result.stall == @stall_of(qualities) and result.buffered == @level_after(qualities)
+
+  var stall: i128 = 0, buffered: i128 = @buffered.micros()
+  for at, quality in qualities {
+    invariant stall == @stall_of(qualities[..at]) and buffered == @level_after(qualities[..at])
+
+    chunk = @chunks[at]
+    left = min(buffered, @max_buffer.micros()) - transfer_micros(chunk.sizes[quality], @throughput)
+    stall += max(-left, 0)
+    buffered = max(left, 0) + chunk.duration.micros()
+  }
+
+  Prediction { stall, buffered }
+}
+
+// Returns each chunk's smallest quality, or the best of those that tie.
+pub fn Outlook.smallest_plan(self) -> List<Quality> {
+  proved require @is_sound()
+
+  claim @is_plan(result) and @is_smallest(result)
+
+  var plan = List<Quality>()
+  for at, chunk in @chunks {
+    invariant plan.size == at and @starts_plan(plan) and @is_smallest(plan)
+
+    plan.push(smallest(chunk.sizes))
+  }
+
+  plan
+}
+
+fn smallest(sizes: [Int]) -> Quality {
+  require sizes.size > 0
+
+  claim result < sizes.size and every size in sizes { sizes[result] <= size }
+
+  var best: Quality = 0
+  for quality, size in sizes {
+    if size <= sizes[best] { best = quality }
+  }
+
+  best
+}
+
+// The claims are written in terms of these definitions. Their times are in microseconds.
+
+pub spec fn Outlook.is_sound(self) -> Bool {
+  @chunks.size > 0 and are_sound(@chunks, @chunks[0].sizes.size)
+}
+
+pub spec fn Outlook.is_plan(self, qualities: [Quality]) -> Bool {
+  qualities.size == @chunks.size and @starts_plan(qualities)
+}
+
+pub spec fn Outlook.starts_plan(self, qualities: [Quality]) -> Bool {
+  qualities.size <= @chunks.size
+    and every at, quality in qualities { quality < @chunks[at].sizes.size }
+}
+
+pub spec fn Outlook.is_smallest(self, qualities: [Quality]) -> Bool {
+  @starts_plan(qualities) and every at, quality in qualities {
+    every size in @chunks[at].sizes { @chunks[at].sizes[quality] <= size }
+  }
+}
+
+// What's in the buffer just before the last of these chunks arrives. If it's negative, the buffer
+// has been empty for that long.
+pub spec fn Outlook.slack_of(self, qualities: [Quality], level_before: Int) -> Int {
+  quality = qualities.last() else return 0
+  chunk = @chunks.get(qualities.size - 1) else return 0
+  size = chunk.sizes.get(quality) else return 0
+  min(level_before, @max_buffer.micros()) - (size * micros_per_second).ceil_div(@throughput)
+}
+
+pub spec fn Outlook.level_after(self, qualities: [Quality]) -> Int {
+  chunk = @chunks.get(qualities.size - 1) else return @buffered.micros()
+  level_before = @level_after(qualities[..qualities.size - 1])
+  max(@slack_of(qualities, level_before), 0) + chunk.duration.micros()
+}
+
+pub spec fn Outlook.stall_of(self, qualities: [Quality]) -> Int {
+  claim result >= 0
+
+  if qualities.size == 0 { return 0 }
+  before = qualities[..qualities.size - 1]
+  @stall_of(before) + max(-@slack_of(qualities, @level_after(before)), 0)
+}
+
+// No plan stalls for less than the smallest one does, or ends with more in the buffer.
+pub proof fn smallest_is_safest(outlook: Outlook, least: [Quality], other: [Quality]) {
+  require outlook.is_smallest(least), outlook.starts_plan(other), least.size == other.size
+
+  claim outlook.stall_of(least) <= outlook.stall_of(other)
+  claim outlook.level_after(least) >= outlook.level_after(other)
+
+  if least.size > 0 {
+    smallest_is_safest(outlook, least[..least.size - 1], other[..other.size - 1])
+  }
+}

@@ -1,0 +1,28 @@
+// At 1,000 bytes a second, these take 1, 2 and 5 seconds.
+const chunks: List<Chunk> = List.filled(3, Chunk { duration: 2s, sizes: [1_000, 2_000, 5_000] })
+
+fn predicted(qualities: [Quality], buffered: Span, max_buffer: Span = 1h) -> (Duration, Duration) {
+  outlook = Outlook { chunks, throughput: 1_000, buffered, max_buffer }
+  prediction = outlook.predict(qualities)
+  (Int(prediction.stall) * 1us, Int(prediction.buffered) * 1us)
+}
+
+expect predicted([0, 0, 0], 3s) == (0s, 6s)
+expect predicted([2, 2, 2], 3s) == (8s, 2s)
+expect predicted([0, 0, 2], 0s) == (3s, 2s)
+
+test "a chunk that arrives just as the buffer empties isn't a stall" {
+  expect predicted([0, 0, 2], 3s) == (0s, 2s)
+  expect predicted([0, 0, 2], 3s - 1us) == (1us, 2s)
+}
+
+test "a full buffer can't save up for a large chunk" {
+  expect predicted([0, 0, 2], 3s, max_buffer: 4s) == (1s, 2s)
+}
+
+test "the smallest plan goes by size, and takes the better quality in a tie" {
+  uneven =
+    [[1, 2, 3], [5, 4, 6], [7, 7, 7]].map(sizes => Chunk { duration: 1s, sizes: copy sizes[..] })
+  outlook = Outlook { chunks: uneven, throughput: 1, buffered: 0s, max_buffer: 1h }
+  expect outlook.smallest_plan() == [0, 1, 2]
+}
