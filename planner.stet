@@ -1,0 +1,99 @@
+// Compares plans for the next few chunks, and picks the best.
+
+import ./outlook { Outlook, smallest_is_safest }
+import ./stream { Quality }
+import ./throughput { Span }
+
+pub data Goals {
+  // What a plan should leave in the buffer, for the chunks that are too far ahead to see.
+  reserve: Span,
+
+  // The quality of the chunk before the plan's first, if there was one.
+  previous: Quality?,
+
+  // What a switch of one step costs, as a percentage of what one step gains for an average chunk.
+  switch_cost: u16,
+}
+
+// How a plan turns out. Each field matters only when those above it are equal, so no amount of
+// quality makes up for a stall.
+data Outcome { stall: i128, short_of_reserve: i128, score: i128 }
+
+// Examines the smallest plan, and every plan that switches quality at most once. Only a plan's
+// first choice is acted on before the next is made, so a stream can still switch at every chunk.
+pub fn best_plan(outlook: Outlook, goals: Goals) -> List<Quality> {
+  proved require outlook.is_sound()
+
+  claim outlook.is_plan(result)
+
+  // This covers every plan that there is, and not only those that are examined.
+  claim every other: List<Quality> {
+    if outlook.is_plan(other) { outlook.stall_of(result) <= outlook.stall_of(other) }
+  }
+
+  var best = outlook.smallest_plan(), best_outcome = judge(outlook, goals, best)
+  spec least = best
+
+  size = outlook.chunks.size
+  quality_count = outlook.chunks[0].sizes.size
+  for first in 0..quality_count {
+    invariant outlook.is_plan(best) and best_outcome.stall == outlook.stall_of(best)
+    invariant best_outcome.stall <= outlook.stall_of(least)
+
+    for second in 0..quality_count {
+      invariant outlook.is_plan(best) and best_outcome.stall == outlook.stall_of(best)
+      invariant best_outcome.stall <= outlook.stall_of(least)
+
+      // With one quality, it makes no difference where the switch is.
+      switch_end = if first == second { 2 } else { size }
+      for switch_at in 1..switch_end {
+        invariant outlook.is_plan(best) and best_outcome.stall == outlook.stall_of(best)
+        invariant best_outcome.stall <= outlook.stall_of(least)
+
+        plan = List<Quality>.filled_by(size, at => if at < switch_at { first } else { second })
+        outcome = judge(outlook, goals, plan)
+        if outcome.is_better_than(best_outcome) { (best, best_outcome) = (plan, outcome) }
+      }
+    }
+  }
+
+  prove every other: List<Quality> {
+    if outlook.is_plan(other) { outlook.stall_of(least) <= outlook.stall_of(other) }
+  } by {
+    if outlook.is_plan(other) { smallest_is_safest(outlook, least, other) }
+  }
+
+  best
+}
+
+fn judge(outlook: Outlook, goals: Goals, plan: [Quality]) -> Outcome {
+  proved require outlook.is_sound() and outlook.is_plan(plan)
+
+  claim result.stall == outlook.stall_of(plan)
+
+  prediction = outlook.predict(plan)
+  Outcome {
+    stall: prediction.stall,
+    short_of_reserve: max(goals.reserve.micros() - prediction.buffered, 0),
+    score: score(outlook, goals, plan),
+  }
+}
+
+fn Outcome.is_better_than(self, other: Outcome) -> Bool {
+  (@stall, @short_of_reserve, other.score) < (other.stall, other.short_of_reserve, @score)
+}
+
+// Quality times duration, less the cost of the switches. It's scaled up by 100 times the plan's
+// size, so that the percentage and the average need no division.
+fn score(outlook: Outlook, goals: Goals, plan: [Quality]) -> i128 {
+  var detail: i128 = 0, length: i128 = 0, steps: i128 = 0, previous = goals.previous
+  for at, quality in plan {
+    micros = outlook.chunks[at].duration.micros()
+    detail += i128(quality) * micros
+    length += micros
+    if previous is some(before) { steps += (quality - before).abs() }
+    previous = quality
+  }
+
+  detail * 100 * plan.size - steps * goals.switch_cost * length
+}
