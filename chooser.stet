@@ -1,10 +1,272 @@
 // Picks the quality of each chunk of a stream, from measured throughput and the buffer's level.
+//
+// It does no fetching and reads no clock. The caller downloads one chunk at a time, in order, and
+// reports what arrives and what's consumed.
 
 pub module
 
-import ./stream
+import ./download { Download }
+import ./forecast { Forecast }
+import ./outlook { Outlook }
+import ./planner { Goals, best_plan }
+import ./stream { Stream, total_micros }
+import ./throughput
+
+pub type ByteCount = throughput.ByteCount
 
 pub type Chunk = stream.Chunk
 pub type Quality = stream.Quality
 pub type BadChunk = stream.BadChunk
 pub type NotBuffered = stream.NotBuffered
+pub type Request = download.Request
+pub type Span = throughput.Span
+pub type Throughput = throughput.Throughput
+pub type History = forecast.History
+pub type Horizon = Int where it >= 1
+
+pub data Options {
+  // How many chunks a plan covers.
+  horizon: Horizon = 5,
+
+  // How many downloads the forecast and its errors are taken from.
+  history: History = 5,
+
+  // What a plan should leave in the buffer. Until it can, quality stays as low as it goes.
+  reserve: Span = 10s,
+
+  // The level that the caller lets the buffer drain to before it starts a download.
+  max_buffer: Span = 30s,
+
+  // What a switch of one step costs, as a percentage of what one step gains for an average chunk.
+  switch_cost: u16 = 100,
+
+  // The throughput to assume until some has been measured.
+  first_guess: Throughput = 125_000,
+}
+
+// The qualities for the next few chunks, and how long they're predicted to leave the buffer empty.
+pub data Plan { qualities: List<Quality>, stall: Duration }
+
+pub type Misuse =
+  | reserve_above_max_buffer
+  | already_downloading
+  | not_downloading
+  | no_such_quality
+  | progress_went_back
+
+Misuse is Shown {
+  fn text(self) -> Text {
+    match self {
+      :reserve_above_max_buffer => "the reserve is more than max_buffer lets the buffer hold"
+      :already_downloading => "a download is already running"
+      :not_downloading => "no download is running"
+      :no_such_quality => "the stream has no such quality"
+      :progress_went_back => "a download's bytes and time are totals, and can't go down"
+    }
+  }
+}
+
+pub type Chooser {
+  options: Options,
+  stream: Stream,
+  forecast: Forecast,
+
+  // The quality of the last chunk that finished.
+  previous: Quality? = none,
+  download: Download? = none,
+}
+  claim if @download is some(running) { is_next(@stream, running.request) }
+
+pub fn Chooser.new(take chunks: List<Chunk>, options: Options = Options {}) -> Chooser
+    fails Misuse | BadChunk {
+  claim if succeeds {
+    result.stream.chunks == old chunks and result.stream.next == 0
+  }
+
+  claim if succeeds { result.consumed() == 0s }
+
+  // No plan could keep such a reserve, so quality would never rise.
+  if options.reserve > options.max_buffer { fail Misuse.reserve_above_max_buffer }
+  forecast = Forecast(options.first_guess, options.history)
+  Chooser { options, stream: Stream(chunks), forecast }
+}
+
+// The total duration of the chunks that have finished downloading.
+pub fn Chooser.downloaded(self) -> Duration {
+  claim result.micros() == total_micros(@stream.chunks[..@stream.next])
+
+  @stream.downloaded
+}
+
+pub fn Chooser.consumed(self) -> Duration { @stream.consumed }
+
+pub fn Chooser.buffered(self) -> Duration {
+  claim result >= 0s and result.micros() == @downloaded().micros() - @consumed().micros()
+
+  @stream.buffered()
+}
+
+// Whether every chunk has finished downloading.
+pub fn Chooser.is_downloaded(self) -> Bool { @stream.is_downloaded() }
+
+// How much should be consumed before the next download starts.
+pub fn Chooser.wait(self) -> Duration { max(@buffered() - @options.max_buffer, 0s) }
+
+// The discounted forecast that plans are made with, in bytes per second.
+pub fn Chooser.throughput(self) -> Throughput { @forecast.discounted() }
+
+// Returns the plan that `start` would follow, or none if every chunk has been downloaded.
+pub fn Chooser.plan(self) -> Plan? {
+  claim (result is none) == @is_downloaded()
+  claim if result is some(plan) { @is_safest(plan.qualities) }
+  claim if result is some(plan) {
+    plan.stall.micros() == min(@outlook().stall_of(plan.qualities), longest_micros)
+  }
+
+  if @is_downloaded() { return none }
+  ahead = @outlook()
+  qualities = best_plan(ahead, @goals())
+  Plan { qualities, stall: to_duration(ahead.predict(qualities).stall) }
+}
+
+// Begins the next chunk's download at the best quality, and returns what to fetch. Returns none if
+// every chunk has been downloaded.
+pub fn Chooser.start(edit self) -> Request? fails Misuse {
+  claim fails == (old @download is not none)
+  claim if fails { identical(self, old self) }
+  claim @stream == old @stream
+  claim if succeeds { (result is none) == @is_downloaded() }
+  claim if succeeds and result is some(request) {
+    is_next(@stream, request)
+      and (old self).plan() is some(plan)
+      and request.quality == plan.qualities[0]
+  }
+
+  if @download is not none { fail :already_downloading }
+  plan = try @plan()
+  @begin(plan.qualities[0])
+}
+
+// Does what `start` does, but at a quality that the caller has chosen, and that may stall.
+pub fn Chooser.start_at(edit self, quality: Int) -> Request? fails Misuse {
+  claim if fails { identical(self, old self) }
+  claim @stream == old @stream
+  claim if succeeds and result is some(request) {
+    is_next(@stream, request) and request.quality == quality
+  }
+
+  if @download is not none { fail :already_downloading }
+  if @is_downloaded() { return none }
+  if not (0 <= quality < @stream.quality_count) { fail :no_such_quality }
+  @begin(quality)
+}
+
+// Reports the running download's totals: all the bytes that have arrived, and the time since it was
+// requested. Call it on a timer too, or a link that has gone silent won't be noticed.
+pub fn Chooser.report(edit self, bytes: Int, elapsed: Duration) fails Misuse {
+  claim if fails { identical(self, old self) }
+  claim @stream == old @stream
+
+  edit running = @download else fail :not_downloading
+  if bytes < running.latest.bytes or elapsed < running.latest.elapsed { fail :progress_went_back }
+  running.report(bytes, elapsed)
+}
+
+// Reports the download's final totals, and adds its chunk to the buffer. The bytes needn't match
+// the listed size, which is often an estimate.
+pub fn Chooser.finish(edit self, bytes: Int, elapsed: Duration) fails Misuse {
+  claim if fails { identical(self, old self) } else { @stream.next == old @stream.next + 1 }
+  claim @stream.chunks == old @stream.chunks and @consumed() == (old self).consumed()
+
+  @report(bytes, elapsed)
+  finished = @download.take() else panic("report succeeds only while a download is running")
+
+  // An empty chunk's time is all latency.
+  if bytes > 0 {
+    @forecast.record(finished.latest.bytes, finished.latest.elapsed)
+  }
+
+  @previous = finished.request.quality
+  @stream.finish_chunk()
+}
+
+// Gives up the running download, as after a network error. What was reported of it goes into the
+// forecast, and `start` asks for the same chunk again.
+pub fn Chooser.cancel(edit self) fails Misuse {
+  claim if fails { identical(self, old self) }
+  claim @stream == old @stream
+
+  canceled = @download.take() else fail :not_downloading
+  @forecast.record(canceled.latest.bytes, canceled.latest.elapsed)
+}
+
+// Takes time out of the buffer. Time that's spent paused or stalled isn't consumed.
+pub fn Chooser.consume(edit self, time: Duration) fails NotBuffered {
+  claim succeeds == (0s <= time <= (old self).buffered())
+  claim if fails { identical(self, old self) } else { @consumed() == (old self).consumed() + time }
+  claim @stream.chunks == old @stream.chunks and @stream.next == old @stream.next
+
+  @stream.consume(time)
+}
+
+fn Chooser.begin(edit self, quality: Quality) -> Request {
+  proved require not @is_downloaded() and quality < @stream.quality_count
+
+  chunk = @stream.next
+  request = Request { chunk, quality, size: @stream.chunks[chunk].sizes[quality] }
+  @download = Download(request)
+  request
+}
+
+// The chunks that a plan covers.
+fn Chooser.window(self) -> [Chunk] { @stream.chunks[@stream.next..].first_items(@options.horizon) }
+
+fn Chooser.outlook(self) -> Outlook {
+  Outlook {
+    chunks: @window(),
+    throughput: @throughput(),
+    buffered: @buffered(),
+    max_buffer: @options.max_buffer,
+  }
+}
+
+fn Chooser.goals(self) -> Goals {
+  // The reserve is for what comes after the plan. Without this, a short stream could never build
+  // one, and would stay at its lowest quality.
+  var beyond = @stream.length - @stream.downloaded
+  for chunk in @window() { beyond -= chunk.duration }
+
+  Goals {
+    reserve: min(@options.reserve, beyond),
+    previous: @previous,
+    switch_cost: @options.switch_cost,
+  }
+}
+
+// The longest Duration is about 36,000 years. A prediction that's longer is shown as that, but is
+// compared exactly.
+const longest_micros = 1 << 60
+
+fn to_duration(micros: i128) -> Duration {
+  require micros >= 0
+
+  Int(min(micros, longest_micros)) * 1us
+}
+
+// Whether a request is for the first chunk that hasn't been downloaded, at one of its sizes.
+spec fn is_next(from: Stream, request: Request) -> Bool {
+  request.chunk == from.next
+    and from.chunks.get(from.next) is some(chunk)
+    and chunk.sizes.get(request.quality) == request.size
+}
+
+// Whether these qualities are a plan for the next `horizon` chunks, or all that are left, and no
+// other is predicted to stall for less.
+spec fn Chooser.is_safest(self, qualities: [Quality]) -> Bool {
+  ahead = @outlook()
+  qualities.size == min(@options.horizon, @stream.chunks.size - @stream.next)
+    and ahead.is_plan(qualities)
+    and every other: List<Quality> {
+      if ahead.is_plan(other) { ahead.stall_of(qualities) <= ahead.stall_of(other) }
+    }
+}

@@ -1,0 +1,100 @@
+// Chunks of two seconds, at 100, 200 and 400 kB a second.
+fn video(count: Size) -> List<Chunk> {
+  List.filled(count, Chunk { duration: 2s, sizes: [200_000, 400_000, 800_000] })
+}
+
+// Downloads the next chunk at a steady rate while the buffer plays, and returns its quality.
+fn Chooser.fetch(edit self, bytes_per_second: Int) -> Quality {
+  @consume(@wait())
+  request = @start() else panic("the test's stream is too short")
+  elapsed = 1s * request.size / bytes_per_second
+  @consume(min(elapsed, @buffered()))
+  @finish(request.size, elapsed)
+  request.quality
+}
+
+test "a stream starts small, and climbs to the best quality on a fast link" {
+  var chooser = Chooser(video(4))
+  expect chooser.plan()?.stall == 1.6s
+  expect chooser.fetch(1_000_000) == 0
+  expect chooser.throughput() == 1_000_000 and chooser.buffered() == 2s
+  expect chooser.plan() == Plan { qualities: [2, 2, 2], stall: 0s }
+  for _ in 0..3 { expect chooser.fetch(1_000_000) == 2 }
+
+  expect chooser.is_downloaded() and chooser.plan() is none and chooser.start() is none
+  expect chooser.downloaded() == 8s and chooser.consumed() == 2.4s and chooser.buffered() == 5.6s
+}
+
+test "the same link gets a lower quality after the forecast has been wrong" {
+  var steady = Chooser(video(3)), erratic = Chooser(video(3))
+  for elapsed in [500ms, 500ms] {
+    _ = steady.start_at(0)
+    steady.finish(200_000, elapsed)
+  }
+
+  for elapsed in [100ms, 900ms] {
+    _ = erratic.start_at(0)
+    erratic.finish(200_000, elapsed)
+  }
+
+  expect steady.throughput() == 400_000 and erratic.throughput() == 80_000
+  expect steady.plan()?.stall == 0s and erratic.plan() == Plan { qualities: [0], stall: 0s }
+}
+
+test "a full buffer is waited on" {
+  var chooser = Chooser(video(9), Options { max_buffer: 3s, reserve: 1s })
+  _ = chooser.fetch(2_000_000)
+  expect chooser.wait() == 0s
+  _ = chooser.fetch(2_000_000)
+  expect chooser.buffered() == 3.6s and chooser.wait() == 600ms
+}
+
+test "a canceled download is asked for again, and slows the forecast" {
+  var chooser = Chooser(video(4))
+  _ = chooser.fetch(1_000_000)
+  expect chooser.start() == Request { chunk: 1, quality: 2, size: 800_000 }
+  chooser.report(0, 3s)
+  chooser.cancel()
+  expect chooser.buffered() == 2s
+  expect chooser.start() == Request { chunk: 1, quality: 0, size: 200_000 }
+}
+
+test "a chunk may be smaller or larger than it was listed, and an empty one isn't measured" {
+  var chooser = Chooser(video(1))
+  _ = chooser.start()
+  (bytes, throughput) = each((0, 125_000), (7, 7), (900_000, 900_000))
+  chooser.finish(bytes, 1s)
+  expect chooser.buffered() == 2s and chooser.throughput() == throughput
+}
+
+test "calls that are out of turn or out of range are refused" {
+  var chooser = Chooser(video(2))
+  expect chooser.report(1, 1s) fails :not_downloading
+  expect chooser.finish(1, 1s) fails :not_downloading
+  expect chooser.cancel() fails :not_downloading
+  expect chooser.start_at(-1) fails :no_such_quality
+  expect chooser.start_at(3) fails :no_such_quality
+  expect chooser.consume(1us) fails NotBuffered { time: 1us, buffered: 0s }
+
+  expect chooser.start_at(2) == Request { chunk: 0, quality: 2, size: 800_000 }
+  expect chooser.start() fails :already_downloading
+  expect chooser.start_at(0) fails :already_downloading
+  expect chooser.report(-1, 0s) fails :progress_went_back
+  chooser.report(10, 1s)
+  expect chooser.report(9, 2s) fails :progress_went_back
+  expect chooser.finish(11, 999ms) fails :progress_went_back
+
+  expect Chooser(video(2), Options { max_buffer: 9s }) fails Misuse.reserve_above_max_buffer
+  expect Chooser([Chunk { duration: 1s, sizes: [] }]) fails BadChunk.no_sizes(0)
+}
+
+test "an empty stream has nothing to fetch" {
+  var chooser = Chooser([])
+  expect chooser.is_downloaded() and chooser.start() is none and chooser.start_at(0) is none
+}
+
+test "stalls that are too long for a Duration still aren't taken to be equal" {
+  huge = Chunk { duration: 1s, sizes: [Int.max_value() - 1, Int.max_value()] }
+  chooser = Chooser([huge, huge], Options { first_guess: 1, horizon: Int.max_value() })
+  expect chooser.plan() == Plan { qualities: [0, 0], stall: (1 << 60) * 1us }
+}
