@@ -10,7 +10,7 @@ import ./forecast { Forecast }
 import ./outlook { Outlook }
 import ./planner { Goals, best_plan }
 import ./stream { Stream, total_micros }
-import ./throughput
+import ./throughput { micros_per_second, transfer_micros }
 
 pub type ByteCount = throughput.ByteCount
 
@@ -42,10 +42,20 @@ pub data Options {
 
   // The throughput to assume until some has been measured.
   first_guess: Throughput = 125_000,
+
+  // How long a download runs before it can be judged too slow.
+  grace: Span = 500ms,
+
+  // How long a replacement takes to begin arriving, which is about one round trip.
+  restart_delay: Span = 100ms,
 }
 
 // The qualities for the next few chunks, and how long they're predicted to leave the buffer empty.
 pub data Plan { qualities: List<Quality>, stall: Duration }
+
+// A smaller download to switch to, with the predicted time from now until it would finish, and
+// until the running one would.
+pub data Advice { replacement: Request, finishes_in: Duration, instead_of: Duration }
 
 pub type Misuse =
   | reserve_above_max_buffer
@@ -200,6 +210,52 @@ pub fn Chooser.cancel(edit self) fails Misuse {
   @forecast.record(canceled.latest.bytes, canceled.latest.elapsed)
 }
 
+// Returns advice to abandon the running download, or none if it's best left alone or there isn't
+// one. Ask after each `report`.
+pub fn Chooser.advice(self) -> Advice? {
+  claim if result is some(advice) { @is_worth_switching_to(advice.replacement) }
+
+  // Whatever the throughput turns out to be, there's less to fetch than there was.
+  claim if result is some(advice) {
+    @download is some(running)
+      and advice.replacement.size < running.request.size - running.latest.bytes
+  }
+
+  running = try @download
+
+  // A slow spell may pass, so a download can spend half of the buffer before it's judged.
+  if running.latest.elapsed < max(@buffered(), @options.grace) { return none }
+  recent = try running.recent_throughput()
+  time_left = transfer_micros(running.bytes_left(), recent)
+  if time_left <= @buffered().micros() { return none }
+
+  delay = @options.restart_delay
+  slowed = Outlook { ..@outlook(), throughput: recent, buffered: max(@buffered() - delay, 0s) }
+  replacement = @request_at(best_plan(slowed, @goals())[0])
+  new_time = transfer_micros(replacement.size, recent) + delay.micros()
+  if new_time >= time_left { return none }
+
+  Advice { replacement, finishes_in: to_duration(new_time), instead_of: to_duration(time_left) }
+}
+
+// Follows `advice`, if there is any: drops the running download, begins its replacement, and
+// returns what to fetch. The replacement's reports count from zero. With no advice it changes
+// nothing, and returns none.
+pub fn Chooser.abandon_if_slow(edit self) -> Request? {
+  claim result == (old self).advice()?.replacement
+  claim if result is some(request) {
+    (old self).is_worth_switching_to(request) and @download == Download(request)
+  } else {
+    identical(self, old self)
+  }
+
+  claim @stream == old @stream
+
+  advice = try @advice()
+  @cancel() catch _ { panic("there's advice only while a download is running") }
+  @begin(advice.replacement.quality)
+}
+
 // Takes time out of the buffer. Time that's spent paused or stalled isn't consumed.
 pub fn Chooser.consume(edit self, time: Duration) fails NotBuffered {
   claim succeeds == (0s <= time <= (old self).buffered())
@@ -212,10 +268,13 @@ pub fn Chooser.consume(edit self, time: Duration) fails NotBuffered {
 fn Chooser.begin(edit self, quality: Quality) -> Request {
   proved require not @is_downloaded() and quality < @stream.quality_count
 
-  chunk = @stream.next
-  request = Request { chunk, quality, size: @stream.chunks[chunk].sizes[quality] }
+  request = @request_at(quality)
   @download = Download(request)
   request
+}
+
+fn Chooser.request_at(self, quality: Quality) -> Request {
+  Request { chunk: @stream.next, quality, size: @stream.chunks[@stream.next].sizes[quality] }
 }
 
 // The chunks that a plan covers.
@@ -269,4 +328,14 @@ spec fn Chooser.is_safest(self, qualities: [Quality]) -> Bool {
     and every other: List<Quality> {
       if ahead.is_plan(other) { ahead.stall_of(qualities) <= ahead.stall_of(other) }
     }
+}
+
+// Whether the running download is predicted to stall, and this request for the same chunk to finish
+// sooner, even though it starts late and from nothing.
+spec fn Chooser.is_worth_switching_to(self, replacement: Request) -> Bool {
+  running = @download else return false
+  rate = running.recent_throughput() else return false
+  time_left = ((running.request.size - running.latest.bytes) * micros_per_second).ceil_div(rate)
+  new_time = @options.restart_delay.micros() + (replacement.size * micros_per_second).ceil_div(rate)
+  is_next(@stream, replacement) and time_left > @buffered().micros() and new_time < time_left
 }

@@ -98,3 +98,92 @@ test "stalls that are too long for a Duration still aren't taken to be equal" {
   chooser = Chooser([huge, huge], Options { first_guess: 1, horizon: Int.max_value() })
   expect chooser.plan() == Plan { qualities: [0, 0], stall: (1 << 60) * 1us }
 }
+
+// Has `buffered` left, and is fetching the stream's last chunk at 800 kB.
+fn on_last_chunk(buffered: Duration) -> Chooser {
+  var chooser = Chooser(video(11))
+  for _ in 0..10 { _ = chooser.fetch(8_000_000) }
+  expect chooser.start()?.size == 800_000
+  chooser.consume(chooser.buffered() - buffered)
+  chooser
+}
+
+test "a download that would stall is swapped for the best one that wouldn't" {
+  var chooser = on_last_chunk(4.5s)
+  chooser.report(225_000, 4.5s)
+  smallest = Request { chunk: 10, quality: 0, size: 200_000 }
+  expect chooser.advice() == Advice { replacement: smallest, finishes_in: 4.1s, instead_of: 11.5s }
+
+  // If the link had been silent at first, it's now going faster than its average.
+  chooser = on_last_chunk(4.5s)
+  chooser.report(0, 3s)
+  chooser.report(300_000, 6s)
+  middle = Request { chunk: 10, quality: 1, size: 400_000 }
+  expect chooser.advice() == Advice { replacement: middle, finishes_in: 4.1s, instead_of: 5s }
+}
+
+test "abandoning starts the replacement from nothing, and buffers no time" {
+  var chooser = on_last_chunk(2s)
+  chooser.report(0, 2s)
+  expect chooser.abandon_if_slow() == Request { chunk: 10, quality: 0, size: 200_000 }
+  expect chooser.buffered() == 2s and chooser.throughput() < 1_000_000
+
+  // There's nothing smaller to go to.
+  chooser.report(0, 1m)
+  expect chooser.abandon_if_slow() is none
+  chooser.finish(200_000, 2m)
+  expect chooser.buffered() == 4s and chooser.abandon_if_slow() is none
+}
+
+test "a download that will just be in time is kept" {
+  var chooser = on_last_chunk(4s)
+  chooser.report(400_000, 4s)
+  expect chooser.advice() is none
+  chooser.consume(1us)
+  expect chooser.advice()?.replacement.quality == 0
+}
+
+test "a late download is kept if its replacement would only tie with it" {
+  // At 100 kB a second, the smallest size takes 2 seconds, after a delay of 100 ms.
+  var chooser = on_last_chunk(0s)
+  chooser.report(590_000, 5.9s)
+  expect chooser.advice() is none
+
+  chooser = on_last_chunk(0s)
+  chooser.report(589_900, 5.899s)
+  expect chooser.advice()?.instead_of == 2.101s
+}
+
+test "a silent download has its grace, and half of the buffer" {
+  (buffered, patience) = each((0s, 500ms), (8s, 8s))
+  var chooser = on_last_chunk(buffered)
+  chooser.report(0, patience - 1us)
+  expect chooser.advice() is none
+  chooser.report(0, patience)
+  expect chooser.advice()?.replacement.quality == 0
+}
+
+test "a late download is replaced whenever some size would be in time" (
+  kilobytes: [u8; 3],
+  received: u8,
+  tenths_buffered: u8,
+) {
+  buffered = tenths_buffered * 100ms
+  sizes = kilobytes.map(size => Int(size) * 1_000)
+  var chooser = Chooser([Chunk { duration: buffered, sizes }, Chunk { duration: 1s, sizes }])
+  _ = chooser.fetch(1_000_000)
+  running = chooser.start_at(each(0..3)) else panic("there's a second chunk")
+
+  // It has been silent for a minute, and has then had a minute at this rate.
+  rate = Int(received) * 10 + 10
+  chooser.report(0, 1m)
+  chooser.report(rate * 60, 2m)
+
+  can_fetch = rate * Int(tenths_buffered) / 10
+  can_fetch_after_delay = rate * (Int(tenths_buffered) - 1) / 10
+  if running.size - rate * 60 <= can_fetch {
+    expect chooser.advice() is none
+  } else if sizes.any(size => size <= can_fetch_after_delay) {
+    expect chooser.advice() is some(advice) and advice.replacement.size <= can_fetch_after_delay
+  }
+}

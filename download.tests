@@ -1,0 +1,31 @@
+fn started() -> Download { Download(Request { chunk: 0, quality: 0, size: 100_000 }) }
+
+test "there's no throughput until time has passed" {
+  var download = started()
+  expect download.recent_throughput() is none
+  download.report(500, 0s)
+  expect download.recent_throughput() is none and download.bytes_left() == 99_500
+}
+
+test "one report is measured from the start" {
+  var download = started()
+  download.report(500, 250ms)
+  expect download.recent_throughput() == 2_000
+}
+
+test "a fast start is forgotten, and a short hiccup isn't taken for a dead link" {
+  var download = started()
+  for second in 1..=40 {
+    download.report(50_000 + 100 * second, second * 1s)
+    if second > 1 { expect download.recent_throughput() == 100 }
+  }
+
+  download.report(54_000, 41s)
+  expect download.recent_throughput() == 96
+}
+
+test "a download that's over its listed size has nothing left" {
+  var download = started()
+  download.report(100_001, 1s)
+  expect download.bytes_left() == 0
+}
