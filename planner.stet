@@ -5,7 +5,9 @@ import ./stream { Quality }
 import ./throughput { Span }
 
 pub data Goals {
-  // What a plan should leave in the buffer, for the chunks that are too far ahead to see.
+  // What a plan should leave in the buffer, for the chunks that are too far ahead to see. It may
+  // dip lower on the way. Forbidding that tripled the switches on a steady link, and saved few
+  // stalls.
   reserve: Span,
 
   // The quality of the chunk before the plan's first, if there was one.
