@@ -31,13 +31,14 @@ pub data Options {
   // How many downloads the forecast and its errors are taken from.
   history: History = 5,
 
-  // What a plan should leave in the buffer. Until it can, quality stays as low as it goes.
+  // What a plan should leave in the buffer at its end. If none can, the nearest to it is chosen.
   reserve: Span = 10s,
 
   // The level that the caller lets the buffer drain to before it starts a download.
   max_buffer: Span = 30s,
 
   // What a switch of one step costs, as a percentage of what one step gains for an average chunk.
+  // It has to be under 100 times the horizon, or no plan could earn it back.
   switch_cost: u16 = 100,
 
   // The throughput to assume until some has been measured.
@@ -59,6 +60,7 @@ pub data Advice { replacement: Request, finishes_in: Duration, instead_of: Durat
 
 pub type Misuse =
   | reserve_above_max_buffer
+  | switch_costs_too_much
   | already_downloading
   | not_downloading
   | no_such_quality
@@ -68,6 +70,7 @@ Misuse is Shown {
   fn text(self) -> Text {
     match self {
       :reserve_above_max_buffer => "the reserve is more than max_buffer lets the buffer hold"
+      :switch_costs_too_much => "switch_cost has to be under 100 for each chunk of the horizon"
       :already_downloading => "a download is already running"
       :not_downloading => "no download is running"
       :no_such_quality => "the stream has no such quality"
@@ -95,8 +98,10 @@ pub fn Chooser.new(take chunks: List<Chunk>, options: Options = Options {}) -> C
 
   claim if succeeds { result.consumed() == 0s }
 
-  // No plan could keep such a reserve, so quality would never rise.
+  // With either of these, quality would be stuck at its lowest however fast the link was.
   if options.reserve > options.max_buffer { fail Misuse.reserve_above_max_buffer }
+  if options.switch_cost / 100 >= options.horizon { fail Misuse.switch_costs_too_much }
+
   forecast = Forecast(options.first_guess, options.history)
   Chooser { options, stream: Stream(chunks), forecast }
 }

@@ -88,6 +88,16 @@ test "calls that are out of turn or out of range are refused" {
   expect Chooser([Chunk { duration: 1s, sizes: [] }]) fails BadChunk.no_sizes(0)
 }
 
+test "a switch has to cost less than a plan can earn" {
+  (horizon, too_much) = each((1, u16(100)), (5, u16(500)))
+  options = Options { horizon, switch_cost: too_much }
+  expect Chooser(video(20), options) fails Misuse.switch_costs_too_much
+
+  var chooser = Chooser(video(20), Options { ..options, switch_cost: too_much - 1 })
+  for _ in 0..10 { _ = chooser.fetch(8_000_000) }
+  expect chooser.fetch(8_000_000) == 2
+}
+
 test "an empty stream has nothing to fetch" {
   var chooser = Chooser([])
   expect chooser.is_downloaded() and chooser.start() is none and chooser.start_at(0) is none
