@@ -317,6 +317,11 @@ fn to_duration(micros: i128) -> Duration {
   Int(min(micros, longest_micros)) * 1us
 }
 
+// Whether this is the stream, and its first `count` chunks are the ones that have been downloaded.
+pub spec fn Chooser.has_fetched(self, chunks: [Chunk], count: Int) -> Bool {
+  @stream.chunks == chunks and @stream.next == count
+}
+
 // Whether a request is for the first chunk that hasn't been downloaded, at one of its sizes.
 spec fn is_next(from: Stream, request: Request) -> Bool {
   request.chunk == from.next

@@ -197,3 +197,83 @@ test "a late download is replaced whenever some size would be in time" (
     expect chooser.advice() is some(advice) and advice.replacement.size <= can_fetch_after_delay
   }
 }
+
+// Generated numbers lean toward the ends of their ranges, so this also looks for overflows.
+type Step =
+  | start
+  | start_at(Int)
+  | progress(ByteCount, Span)
+  | abandon_if_slow
+  | go_silent
+  | finish
+  | cancel
+  | consume(Duration)
+  | drain
+
+data AnyChunk { duration: Span, sizes: [ByteCount; 3] }
+
+test "any series of calls keeps the rules" (
+  listed: List<AnyChunk>,
+  options: Options,
+  steps: List<Step>,
+) {
+  chunks = listed.map(chunk => Chunk {
+    duration: chunk.duration / listed.size,
+    sizes: chunk.sizes.map(size => Int(size)),
+  })
+
+  usable = Options {
+    ..options,
+    reserve: min(options.reserve, options.max_buffer),
+    switch_cost: if options.switch_cost / 100 < options.horizon { options.switch_cost } else { 0 },
+  }
+
+  var chooser = Chooser(chunks, usable), running: Request? = none
+  var finished = 0, buffered = 0s, bytes = 0, elapsed = 0s
+
+  // Steps that are drawn one by one would seldom line up to abandon anything.
+  slow_start: List<Step> = [:start_at(2), :go_silent, :abandon_if_slow]
+  for step in steps + slow_start + steps {
+    before = running
+    match step {
+      :start => if running is none {
+        running = chooser.start()
+        expect (running is none) == (finished == chunks.size)
+      } else {
+        expect chooser.start() fails :already_downloading
+      }
+      :start_at(quality) => if running is none { running = chooser.start_at(quality.floor_mod(3)) }
+      :progress(new_bytes, new_elapsed) => if running is not none {
+        (bytes, elapsed) = (max(bytes, new_bytes), max(elapsed, new_elapsed))
+        chooser.report(bytes, elapsed)
+      }
+      :go_silent => if running is not none {
+        elapsed = max(elapsed * 4, max(buffered, options.grace))
+        chooser.report(bytes, elapsed)
+      }
+      :abandon_if_slow => if chooser.abandon_if_slow() is some(replacement) {
+        expect running is some(request) and replacement.size < request.size - bytes
+        running = replacement
+      }
+      :finish => if running.take() is not none {
+        chooser.finish(bytes, elapsed)
+        buffered += chunks[finished].duration
+        finished += 1
+      }
+      :cancel => if running.take() is not none { chooser.cancel() }
+      :consume(time) => if 0s <= time <= buffered {
+        chooser.consume(time)
+        buffered -= time
+      } else {
+        expect chooser.consume(time) fails NotBuffered { time, buffered }
+      }
+      :drain => chooser.consume(replace(edit buffered, 0s))
+    }
+
+    if running != before { (bytes, elapsed) = (0, 0s) }
+    expect chooser.buffered() == buffered
+    if running is some(request) {
+      expect request.chunk == finished and request.size == chunks[finished].sizes[request.quality]
+    }
+  }
+}

@@ -86,7 +86,8 @@ fn Outcome.is_better_than(self, other: Outcome) -> Bool {
 }
 
 // Quality times duration, less the cost of the switches. It's scaled up by 100 times the plan's
-// size, so that the percentage and the average need no division.
+// size, so that the percentage and the average need no division. A stream lasts at most 2^60
+// microseconds, so overflowing would take 2^51 sizes in one plan, which no memory holds.
 fn score(outlook: Outlook, goals: Goals, plan: [Quality]) -> i128 {
   var detail: i128 = 0, length: i128 = 0, steps: i128 = 0, previous = goals.previous
   for at, quality in plan {
