@@ -9,7 +9,7 @@ import ./download { Download }
 import ./forecast { Forecast }
 import ./outlook { Outlook }
 import ./planner { Goals, best_plan }
-import ./stream { Stream, total_micros }
+import ./stream { Stream, are_playable, total_micros }
 import ./throughput { micros_per_second, transfer_micros }
 
 pub type ByteCount = throughput.ByteCount
@@ -97,6 +97,10 @@ pub fn Chooser.new(take chunks: List<Chunk>, options: Options = Options {}) -> C
   }
 
   claim if succeeds { result.consumed() == 0s }
+  claim succeeds
+    == (are_playable(old chunks)
+      and options.reserve <= options.max_buffer
+      and options.switch_cost < 100 * options.horizon)
 
   // With either of these, quality would be stuck at its lowest however fast the link was.
   if options.reserve > options.max_buffer { fail Misuse.reserve_above_max_buffer }
@@ -122,7 +126,11 @@ pub fn Chooser.buffered(self) -> Duration {
 }
 
 // Whether every chunk has finished downloading.
-pub fn Chooser.is_downloaded(self) -> Bool { @stream.is_downloaded() }
+pub fn Chooser.is_downloaded(self) -> Bool {
+  claim result == (@stream.next == @stream.chunks.size)
+
+  @stream.is_downloaded()
+}
 
 // How much should be consumed before the next download starts.
 pub fn Chooser.wait(self) -> Duration { max(@buffered() - @options.max_buffer, 0s) }
@@ -164,6 +172,9 @@ pub fn Chooser.start(edit self) -> Request? fails Misuse {
 
 // Does what `start` does, but at a quality that the caller has chosen, and that may stall.
 pub fn Chooser.start_at(edit self, quality: Int) -> Request? fails Misuse {
+  claim succeeds
+    == (old @download is none and (@is_downloaded() or 0 <= quality < @stream.quality_count))
+  claim if succeeds { (result is none) == @is_downloaded() }
   claim if fails { identical(self, old self) }
   claim @stream == old @stream
   claim if succeeds and result is some(request) {
@@ -179,6 +190,13 @@ pub fn Chooser.start_at(edit self, quality: Int) -> Request? fails Misuse {
 // Reports the running download's totals: all the bytes that have arrived, and the time since it was
 // requested. Call it on a timer too, or a link that has gone silent won't be noticed.
 pub fn Chooser.report(edit self, bytes: Int, elapsed: Duration) fails Misuse {
+  claim succeeds == (old self).can_report(bytes, elapsed)
+  claim if succeeds {
+    @download is some(running)
+      and running.latest.bytes == bytes
+      and running.latest.elapsed == elapsed
+  }
+
   claim if fails { identical(self, old self) }
   claim @stream == old @stream
 
@@ -190,6 +208,7 @@ pub fn Chooser.report(edit self, bytes: Int, elapsed: Duration) fails Misuse {
 // Reports the download's final totals, and adds its chunk to the buffer. The bytes needn't match
 // the listed size, which is often an estimate.
 pub fn Chooser.finish(edit self, bytes: Int, elapsed: Duration) fails Misuse {
+  claim succeeds == (old self).can_report(bytes, elapsed)
   claim if fails { identical(self, old self) } else { @stream.next == old @stream.next + 1 }
   claim @stream.chunks == old @stream.chunks and @consumed() == (old self).consumed()
 
@@ -208,6 +227,7 @@ pub fn Chooser.finish(edit self, bytes: Int, elapsed: Duration) fails Misuse {
 // Gives up the running download, as after a network error. What was reported of it goes into the
 // forecast, and `start` asks for the same chunk again.
 pub fn Chooser.cancel(edit self) fails Misuse {
+  claim fails == (old @download is none) and @download is none
   claim if fails { identical(self, old self) }
   claim @stream == old @stream
 
@@ -286,6 +306,11 @@ fn Chooser.request_at(self, quality: Quality) -> Request {
 fn Chooser.window(self) -> [Chunk] { @stream.chunks[@stream.next..].first_items(@options.horizon) }
 
 fn Chooser.outlook(self) -> Outlook {
+  claim result.chunks
+    == @stream.chunks[@stream.next..min(@stream.next + @options.horizon, @stream.chunks.size)]
+  claim result.buffered == @buffered() and result.max_buffer == @options.max_buffer
+  claim result.throughput == @forecast.discounted()
+
   Outlook {
     chunks: @window(),
     throughput: @throughput(),
@@ -320,6 +345,10 @@ fn to_duration(micros: i128) -> Duration {
 // Whether this is the stream, and its first `count` chunks are the ones that have been downloaded.
 pub spec fn Chooser.has_fetched(self, chunks: [Chunk], count: Int) -> Bool {
   @stream.chunks == chunks and @stream.next == count
+}
+
+spec fn Chooser.can_report(self, bytes: Int, elapsed: Duration) -> Bool {
+  @download is some(running) and bytes >= running.latest.bytes and elapsed >= running.latest.elapsed
 }
 
 // Whether a request is for the first chunk that hasn't been downloaded, at one of its sizes.

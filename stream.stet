@@ -50,6 +50,7 @@ pub type Stream {
   claim 0s <= @consumed <= @downloaded
 
 pub fn Stream.new(take chunks: List<Chunk>) -> Stream fails BadChunk {
+  claim succeeds == are_playable(old chunks)
   claim if succeeds {
     result.chunks == old chunks and result.next == 0 and result.consumed == 0s
   }
@@ -110,4 +111,10 @@ pub spec fn are_sound(chunks: [Chunk], quality_count: Int) -> Bool {
       and quality_count > 0
       and every size in chunk.sizes { size >= 0 }
   }
+}
+
+// Whether the chunks all have the same qualities, and a total duration that a Duration can hold.
+pub spec fn are_playable(chunks: [Chunk]) -> Bool {
+  first = chunks.first() else return true
+  are_sound(chunks, first.sizes.size) and total_micros(chunks) <= 1 << 60
 }
