@@ -17,3 +17,24 @@
 4. Wrong forecasts only ever make the chooser more careful, and never more hopeful.
 5. I'm asked for every chunk, in order, at a quality that exists.
 6. A call that's refused changes nothing.
+
+## Other rules that a user would notice
+- Predictions take playback to run in real time, and to resume as soon as a late chunk arrives. A
+  chunk that arrives just as the buffer empties isn't a stall. Download times round up to a
+  microsecond.
+- The reserve applies at a plan's end, so the buffer can dip below it on the way. It shrinks to the
+  length of the stream that's left after the plan, so the last chunks may spend it.
+- If plans tie, the smallest plan wins, and then the one with the lower first quality.
+- A better quality may be smaller than a worse one. Empty streams, empty chunks and chunks with no
+  duration are accepted. Negative numbers, uneven lists of sizes and a stream that's longer than a
+  Duration are refused.
+- A download may end with more or fewer bytes than were listed. Once it's past its listed size, it's
+  never abandoned.
+- A forecast that was too low counts as an error, just as one that was too high does. `first_guess`
+  counts as neither.
+- Canceled and abandoned downloads go into the forecast. One that took no time, or finished with no
+  bytes, doesn't.
+- Throughput is never taken to be under a byte a second. A predicted time that's too long for a
+  Duration is shown as the longest one.
+- A download that `start_at` began can be advised against like any other. Starting before `wait` is
+  over is allowed.
