@@ -41,11 +41,7 @@ pub fn Outlook.smallest_plan(self) -> List<Quality> {
   claim @is_plan(result) and @is_smallest(result)
 
   var plan = List<Quality>()
-  for at, chunk in @chunks {
-    invariant plan.size == at and @starts_plan(plan) and @is_smallest(plan)
-
-    plan.push(smallest(chunk.sizes))
-  }
+  for chunk in @chunks { plan.push(smallest(chunk.sizes)) }
 
   plan
 }

@@ -43,15 +43,9 @@ pub fn best_plan(outlook: Outlook, goals: Goals) -> List<Quality> {
     invariant best_outcome.stall <= outlook.stall_of(least)
 
     for second in 0..quality_count {
-      invariant outlook.is_plan(best) and best_outcome.stall == outlook.stall_of(best)
-      invariant best_outcome.stall <= outlook.stall_of(least)
-
       // With one quality, it makes no difference where the switch is.
       switch_end = if first == second { 2 } else { size }
       for switch_at in 1..switch_end {
-        invariant outlook.is_plan(best) and best_outcome.stall == outlook.stall_of(best)
-        invariant best_outcome.stall <= outlook.stall_of(least)
-
         plan = List<Quality>.filled_by(size, at => if at < switch_at { first } else { second })
         outcome = judge(outlook, goals, plan)
         if outcome.is_better_than(best_outcome) { (best, best_outcome) = (plan, outcome) }

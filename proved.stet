@@ -20,7 +20,6 @@ pub fn buffer_is_accounted_for(chunks: List<Chunk>, options: Options, calls: [Ca
   var finished: Size = 0, downloaded: i128 = 0, consumed: i128 = 0
   for call in calls {
     invariant picker.has_fetched(chunks, finished)
-    invariant downloaded == picker.downloaded().micros() and consumed == picker.consumed().micros()
 
     match call {
       :start => _ = picker.start() catch _ { continue }

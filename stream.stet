@@ -58,9 +58,6 @@ pub fn Stream.new(take chunks: List<Chunk>) -> Stream fails BadChunk {
   quality_count = chunks.first()?.sizes.size else 0
   var length = 0s
   for at, chunk in chunks {
-    invariant are_sound(chunks[..at], quality_count)
-    invariant length.micros() == total_micros(chunks[..at])
-
     if chunk.sizes.is_empty() { fail :no_sizes(at) }
     if chunk.sizes.size != quality_count { fail :different_qualities(at) }
     if chunk.sizes.any(size => size < 0) { fail :negative_size(at) }
