@@ -1,13 +1,7 @@
 # Notes
 
 ## Open questions
-- **Which plans are examined?** The spec says "short sequences of choices". All of them would be
-  qualities^horizon, so the chooser examines those that change quality at most once, and the one
-  that takes each chunk at its smallest. No sequence at all stalls less than that last one.
-- **Does the wait for the first chunk count as a stall?** It does here, so a stream always begins
-  with its first chunk's smallest size, unless the caller names a quality.
-- **Does part of a chunk count as downloaded?** Not here. A chunk's time is buffered when the
-  caller says that its download has finished.
+None.
 
 ## Rules that must always hold
 1. I'm never given a plan that's predicted to stall when another plan would avoid stalling.
@@ -17,6 +11,13 @@
 4. Wrong forecasts only ever make the chooser more careful, and never more hopeful.
 5. I'm asked for every chunk, in order, at a quality that exists.
 6. A call that's refused changes nothing.
+7. My plan is chosen from those that change quality at most once, and the one that takes each chunk
+   at its smallest. These are the spec's "short sequences of choices", since all of them would be
+   qualities^horizon. No sequence at all stalls less than that last one.
+8. My wait for the first chunk counts as a stall, so my stream always begins with its first chunk's
+   smallest size, unless I name a quality.
+9. Part of a chunk doesn't count as downloaded. A chunk's time is buffered when I say that its
+   download has finished.
 
 ## Other rules that a user would notice
 - Predictions take playback to run in real time, and to resume as soon as a late chunk arrives. A
