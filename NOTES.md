@@ -8,7 +8,8 @@ None.
 2. My download is abandoned only for a smaller one that's predicted to finish sooner.
 3. My buffered time is always the time that I've downloaded minus the time that I've consumed, and
    is never negative.
-4. Wrong forecasts only ever make the chooser more careful, and never more hopeful.
+4. Past errors only ever lower my throughput forecast, and never raise it. This is about the
+   forecast, and not the next chunk's quality: a lower forecast may lead to a plan that starts higher.
 5. I'm asked for every chunk, in order, at a quality that exists.
 6. A call that's refused changes nothing.
 7. My plan is chosen from those that change quality at most once, and the one that takes each chunk

@@ -41,6 +41,23 @@ test "the same link gets a lower quality after the forecast has been wrong" {
   expect steady.plan()?.stall == 0s and erratic.plan() == Plan { qualities: [0], stall: 0s }
 }
 
+test "errors lower the forecast, though the plan for a lower forecast may start higher" {
+  chunk = Chunk { duration: 4s, sizes: [150_000, 375_000, 600_000, 1_200_000, 2_200_000] }
+  var steady = Chooser(List.filled(20, chunk)), erratic = Chooser(List.filled(20, chunk))
+  for (even, uneven) in [(1s, 900ms), (1s, 1.1s)] {
+    _ = steady.start_at(0)
+    steady.finish(150_000, even)
+    _ = erratic.start_at(0)
+    erratic.finish(150_000, uneven)
+  }
+
+  steady.consume(4s)
+  erratic.consume(4s)
+  expect steady.throughput() == 150_000 and erratic.throughput() == 135_000
+  expect steady.plan() == Plan { qualities: [0, 0, 2, 2, 2], stall: 0s }
+  expect erratic.plan() == Plan { qualities: [1, 1, 1, 1, 1], stall: 0s }
+}
+
 test "a full buffer is waited on" {
   var chooser = Chooser(video(9), Options { max_buffer: 3s, reserve: 1s })
   _ = chooser.fetch(2_000_000)
