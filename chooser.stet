@@ -10,7 +10,7 @@ import ./forecast { Forecast }
 import ./outlook { Outlook }
 import ./planner { Goals, best_plan }
 import ./stream { Stream, are_playable, total_micros }
-import ./throughput { micros_per_second, transfer_micros }
+import ./throughput { micros_to_fetch, transfer_micros }
 
 pub type ByteCount = throughput.ByteCount
 
@@ -239,6 +239,8 @@ pub fn Chooser.cancel(edit self) fails Misuse {
 // one. Ask after each `report`.
 pub fn Chooser.advice(self) -> Advice? {
   claim if result is some(advice) { @is_worth_switching_to(advice.replacement) }
+  claim if result is some(advice) { @begins_safest_plan(advice.replacement) }
+  claim if result is some(advice) { @is_in_time_or_soonest(advice.replacement) }
 
   // Whatever the throughput turns out to be, there's less to fetch than there was.
   claim if result is some(advice) {
@@ -361,12 +363,8 @@ spec fn is_next(from: Stream, request: Request) -> Bool {
 // Whether these qualities are a plan for the next `horizon` chunks, or all that are left, and no
 // other is predicted to stall for less.
 spec fn Chooser.is_safest(self, qualities: [Quality]) -> Bool {
-  ahead = @outlook()
   qualities.size == min(@options.horizon, @stream.chunks.size - @stream.next)
-    and ahead.is_plan(qualities)
-    and every other: List<Quality> {
-      if ahead.is_plan(other) { ahead.stall_of(qualities) <= ahead.stall_of(other) }
-    }
+    and @outlook().is_safest(qualities)
 }
 
 // Whether the running download is predicted to stall, and this request for the same chunk to finish
@@ -374,7 +372,39 @@ spec fn Chooser.is_safest(self, qualities: [Quality]) -> Bool {
 spec fn Chooser.is_worth_switching_to(self, replacement: Request) -> Bool {
   running = @download else return false
   rate = running.recent_throughput() else return false
-  time_left = ((running.request.size - running.latest.bytes) * micros_per_second).ceil_div(rate)
-  new_time = @options.restart_delay.micros() + (replacement.size * micros_per_second).ceil_div(rate)
+  time_left = micros_to_fetch(running.request.size - running.latest.bytes, rate)
+  new_time = @micros_to_replace(replacement.size, rate)
   is_next(@stream, replacement) and time_left > @buffered().micros() and new_time < time_left
+}
+
+// Whether a replacement is the first choice of a plan that no other would stall less than, at the
+// running download's throughput, once the delay has been played out of the buffer.
+spec fn Chooser.begins_safest_plan(self, replacement: Request) -> Bool {
+  running = @download else return false
+  rate = running.recent_throughput() else return false
+  left = if @buffered() > @options.restart_delay {
+    @buffered() - @options.restart_delay
+  } else {
+    0s
+  }
+
+  ahead = Outlook { ..@outlook(), throughput: rate, buffered: left }
+  any plan: List<Quality> {
+    ahead.is_safest(plan) and plan.first() == replacement.quality
+  }
+}
+
+// Whether a replacement is predicted to arrive before the buffer is empty, or else as soon as any
+// size could. This is the harm that a bad plan would do, so it's stated without one.
+spec fn Chooser.is_in_time_or_soonest(self, replacement: Request) -> Bool {
+  running = @download else return false
+  rate = running.recent_throughput() else return false
+  chunk = @stream.chunks.get(@stream.next) else return false
+  arrival = @micros_to_replace(replacement.size, rate)
+  arrival <= @buffered().micros()
+    or every size in chunk.sizes { arrival <= @micros_to_replace(size, rate) }
+}
+
+spec fn Chooser.micros_to_replace(self, size: Int, rate: Throughput) -> Int {
+  @options.restart_delay.micros() + micros_to_fetch(size, rate)
 }

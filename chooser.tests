@@ -149,6 +149,18 @@ test "a download that would stall is swapped for the best one that wouldn't" {
   expect chooser.advice() == Advice { replacement: middle, finishes_in: 4.1s, instead_of: 5s }
 }
 
+test "a replacement has to be in time after its delay too" {
+  sizes: List<Int> = [200_000, 400_000, 1_600_000]
+  (buffered, quality, finishes_in) = each((4.05s, 0, 2.1s), (4.1s - 1us, 0, 2.1s), (4.1s, 1, 4.1s))
+  var chooser = Chooser([Chunk { duration: buffered, sizes }, Chunk { duration: 2s, sizes }])
+  _ = chooser.start_at(2)
+  chooser.finish(1_600_000, 200ms)
+  _ = chooser.start_at(2)
+  chooser.report(500_000, 5s)
+  replacement = Request { chunk: 1, quality, size: sizes[quality] }
+  expect chooser.advice() == Advice { replacement, finishes_in, instead_of: 11s }
+}
+
 test "abandoning starts the replacement from nothing, and buffers no time" {
   var chooser = on_last_chunk(2s)
   chooser.report(0, 2s)

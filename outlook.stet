@@ -2,7 +2,7 @@
 // taken to run in real time, and to resume as soon as a late chunk arrives.
 
 import ./stream { Chunk, Quality, are_sound }
-import ./throughput { Span, Throughput, micros_per_second, transfer_micros }
+import ./throughput { Span, Throughput, micros_to_fetch, transfer_micros }
 
 pub data Outlook {
   chunks: [Chunk],
@@ -86,7 +86,7 @@ pub spec fn Outlook.slack_of(self, qualities: [Quality], level_before: Int) -> I
   quality = qualities.last() else return 0
   chunk = @chunks.get(qualities.size - 1) else return 0
   size = chunk.sizes.get(quality) else return 0
-  min(level_before, @max_buffer.micros()) - (size * micros_per_second).ceil_div(@throughput)
+  min(level_before, @max_buffer.micros()) - micros_to_fetch(size, @throughput)
 }
 
 pub spec fn Outlook.level_after(self, qualities: [Quality]) -> Int {
@@ -103,12 +103,33 @@ pub spec fn Outlook.stall_of(self, qualities: [Quality]) -> Int {
   @stall_of(before) + max(-@slack_of(qualities, @level_after(before)), 0)
 }
 
-// No plan stalls for less than the smallest one does, or ends with more in the buffer.
+// Whether these qualities are a plan, and no other is predicted to stall for less.
+pub spec fn Outlook.is_safest(self, qualities: [Quality]) -> Bool {
+  @is_plan(qualities) and every other: List<Quality> {
+    if @is_plan(other) { @stall_of(qualities) <= @stall_of(other) }
+  }
+}
+
+// Whether the first chunk, at this quality, is either in time or as quick as it can be.
+pub spec fn Outlook.is_prompt(self, quality: Quality) -> Bool {
+  chunk = @chunks.first() else return false
+  chosen = chunk.sizes.get(quality) else return false
+  every size in chunk.sizes {
+    micros_to_fetch(chosen, @throughput)
+      <= max(min(@buffered, @max_buffer).micros(), micros_to_fetch(size, @throughput))
+  }
+}
+
+// No plan stalls for less than the smallest one does, or ends with more in the buffer. Nor can it
+// make up later for a stall at its first chunk.
 pub proof fn smallest_is_safest(outlook: Outlook, least: [Quality], other: [Quality]) {
   require outlook.is_smallest(least), outlook.starts_plan(other), least.size == other.size
 
   claim outlook.stall_of(least) <= outlook.stall_of(other)
   claim outlook.level_after(least) >= outlook.level_after(other)
+  claim if least.size > 0 and outlook.stall_of(other) == outlook.stall_of(least) {
+    outlook.stall_of(other[..1]) == outlook.stall_of(least[..1])
+  }
 
   if least.size > 0 {
     smallest_is_safest(outlook, least[..least.size - 1], other[..other.size - 1])

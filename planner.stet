@@ -26,12 +26,11 @@ data Outcome { stall: i128, short_of_reserve: i128, score: i128 }
 pub fn best_plan(outlook: Outlook, goals: Goals) -> List<Quality> {
   proved require outlook.is_sound()
 
-  claim outlook.is_plan(result)
-
   // This covers every plan that there is, and not only those that are examined.
-  claim every other: List<Quality> {
-    if outlook.is_plan(other) { outlook.stall_of(result) <= outlook.stall_of(other) }
-  }
+  claim outlook.is_safest(result)
+
+  // Only the first choice is acted on, so a stall that can't be avoided isn't brought forward.
+  claim outlook.is_prompt(result[0])
 
   var best = outlook.smallest_plan(), best_outcome = judge(outlook, goals, best)
   spec least = best
@@ -59,6 +58,7 @@ pub fn best_plan(outlook: Outlook, goals: Goals) -> List<Quality> {
     if outlook.is_plan(other) { smallest_is_safest(outlook, least, other) }
   }
 
+  proof smallest_is_safest(outlook, least, best)
   best
 }
 

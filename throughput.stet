@@ -23,6 +23,7 @@ pub fn measure(bytes: i128, micros: i128) -> Throughput {
 pub fn transfer_micros(bytes: ByteCount, throughput: Throughput) -> i128 {
   claim (result - 1) * throughput < bytes * micros_per_second <= result * throughput
   claim 0 <= result <= bytes * micros_per_second
+  claim result == micros_to_fetch(bytes, throughput)
 
   (i128(bytes) * micros_per_second + throughput - 1) / throughput
 }
@@ -30,4 +31,9 @@ pub fn transfer_micros(bytes: ByteCount, throughput: Throughput) -> i128 {
 // Returns how many whole bytes arrive in this time.
 pub fn bytes_in(time: Span, throughput: Throughput) -> i128 {
   i128(time.micros()) * throughput / micros_per_second
+}
+
+// What claims take a download's time to be.
+pub spec fn micros_to_fetch(bytes: Int, throughput: Throughput) -> Int {
+  (bytes * micros_per_second).ceil_div(throughput)
 }
