@@ -238,7 +238,9 @@ pub fn Chooser.cancel(edit self) fails Misuse {
 // Returns advice to abandon the running download, or none if it's best left alone or there isn't
 // one. Ask after each `report`.
 pub fn Chooser.advice(self) -> Advice? {
+  claim (result is not none) == (@has_run_long_enough() and @has_better_size())
   claim if result is some(advice) { @is_worth_switching_to(advice.replacement) }
+  claim if result is some(advice) { @has_true_times(advice) }
   claim if result is some(advice) { @begins_safest_plan(advice.replacement) }
   claim if result is some(advice) { @is_in_time_or_soonest(advice.replacement) }
 
@@ -367,14 +369,36 @@ spec fn Chooser.is_safest(self, qualities: [Quality]) -> Bool {
     and @outlook().is_safest(qualities)
 }
 
-// Whether the running download is predicted to stall, and this request for the same chunk to finish
-// sooner, even though it starts late and from nothing.
-spec fn Chooser.is_worth_switching_to(self, replacement: Request) -> Bool {
+spec fn Chooser.has_run_long_enough(self) -> Bool {
+  running = @download else return false
+  running.latest.elapsed >= @options.grace and running.latest.elapsed >= @buffered()
+}
+
+// Whether the running download is predicted to stall, and one of this size to finish sooner, even
+// though it starts late and from nothing.
+spec fn Chooser.is_better_size(self, size: Int) -> Bool {
   running = @download else return false
   rate = running.recent_throughput() else return false
   time_left = micros_to_fetch(running.request.size - running.latest.bytes, rate)
-  new_time = @micros_to_replace(replacement.size, rate)
-  is_next(@stream, replacement) and time_left > @buffered().micros() and new_time < time_left
+  time_left > @buffered().micros() and @micros_to_replace(size, rate) < time_left
+}
+
+spec fn Chooser.has_better_size(self) -> Bool {
+  chunk = @stream.chunks.get(@stream.next) else return false
+  any size in chunk.sizes { @is_better_size(size) }
+}
+
+spec fn Chooser.is_worth_switching_to(self, replacement: Request) -> Bool {
+  is_next(@stream, replacement) and @is_better_size(replacement.size)
+}
+
+spec fn Chooser.has_true_times(self, advice: Advice) -> Bool {
+  running = @download else return false
+  rate = running.recent_throughput() else return false
+  new_time = @micros_to_replace(advice.replacement.size, rate)
+  time_left = micros_to_fetch(running.request.size - running.latest.bytes, rate)
+  advice.finishes_in.micros() == min(new_time, longest_micros)
+    and advice.instead_of.micros() == min(time_left, longest_micros)
 }
 
 // Whether a replacement is the first choice of a plan that no other would stall less than, at the

@@ -193,6 +193,25 @@ test "a late download is kept if its replacement would only tie with it" {
   expect chooser.advice()?.instead_of == 2.101s
 }
 
+test "times that are too long for a Duration are shown as the longest, but compared exactly" {
+  var chooser = Chooser([Chunk { duration: 1s, sizes: [1 << 61, 1 << 62] }])
+  _ = chooser.start_at(1)
+  chooser.report(0, 1s)
+  longest = (1 << 60) * 1us
+  replacement = Request { chunk: 0, quality: 0, size: 1 << 61 }
+  expect chooser.advice() == Advice { replacement, finishes_in: longest, instead_of: longest }
+}
+
+test "a download that's past its listed size is kept, even if there's an empty size to go to" {
+  options = Options { restart_delay: 0s }
+  var chooser = Chooser([Chunk { duration: 1s, sizes: [0, 100] }], options)
+  _ = chooser.start_at(1)
+  chooser.report(99, 1m)
+  expect chooser.advice()?.replacement.size == 0
+  chooser.report(each(100, 101), 1m)
+  expect chooser.advice() is none
+}
+
 test "a silent download has its grace, and half of the buffer" {
   (buffered, patience) = each((0s, 500ms), (8s, 8s))
   var chooser = on_last_chunk(buffered)
