@@ -1,6 +1,6 @@
 // Forecasts throughput from the last few downloads, and discounts it by how wrong it has been.
 
-import ./throughput { ByteCount, Span, Throughput, bytes_in, measure }
+import ./throughput { ByteCount, Span, Throughput, bytes_in, measure, micros_per_second, rate_of }
 
 // How many downloads are remembered. The upper limit keeps their totals inside an i128.
 pub type History = Int where 1 <= it <= 65_535
@@ -13,12 +13,16 @@ pub type Forecast { first_guess: Throughput, history: History, samples: List<Sam
   where samples.size <= history
 
 pub fn Forecast.new(first_guess: Throughput, history: History) -> Forecast {
+  claim result.is_unused() and result.has_settings(first_guess, history)
+
   Forecast { first_guess, history }
 }
 
 // The recent bytes over the time that they took. That's the harmonic mean of the downloads'
 // throughputs, weighted by size, so a tiny download that's all latency hardly moves it.
 pub fn Forecast.expected(self) -> Throughput {
+  claim result == @average()
+
   if @samples.is_empty() { return @first_guess }
   measure(@total_bytes(), @samples.sum(sample => i128(sample.elapsed.micros())))
 }
@@ -26,8 +30,13 @@ pub fn Forecast.expected(self) -> Throughput {
 // The expected throughput divided by 1 + e, where e is the recent errors as a share of the bytes
 // that really arrived. So a forecast that has been out by 25% is cut to 80%.
 pub fn Forecast.discounted(self) -> Throughput {
-  claim result <= @expected()
-  claim if @samples.all(sample => sample.error == 0) { result == @expected() }
+  claim result <= @average()
+  claim if @samples.all(sample => sample.error == 0) { result == @average() }
+
+  // It's rounded down, but never to 0.
+  spec arrived = @samples.sum(sample => sample.bytes)
+  spec padded = arrived + @samples.sum(sample => sample.error)
+  claim if padded > 0 { result == max((@average() * arrived).floor_div(padded), 1) }
 
   error = @samples.sum(sample => sample.error)
   if error == 0 { return @expected() }
@@ -39,6 +48,8 @@ pub fn Forecast.discounted(self) -> Throughput {
 }
 
 pub fn Forecast.record(edit self, bytes: ByteCount, elapsed: Span) {
+  claim @has_recorded(old self, bytes, elapsed)
+
   // What took no time came from a cache, and says nothing about the link.
   if elapsed == 0s { return }
 
@@ -49,3 +60,42 @@ pub fn Forecast.record(edit self, bytes: ByteCount, elapsed: Span) {
 }
 
 fn Forecast.total_bytes(self) -> i128 { @samples.sum(sample => i128(sample.bytes)) }
+
+// The claims are written in terms of these definitions.
+
+pub spec fn Forecast.is_unused(self) -> Bool { @samples.size == 0 }
+
+pub spec fn Forecast.has_settings(self, first_guess: Throughput, history: History) -> Bool {
+  @first_guess == first_guess and @history == history
+}
+
+// The bytes of the downloads that are remembered, over their time.
+pub spec fn Forecast.average(self) -> Int {
+  if @samples.size == 0 { return @first_guess }
+  rate_of(@samples.sum(sample => sample.bytes), @samples.sum(sample => sample.elapsed.micros()))
+}
+
+// Whether this is `before` with one more download, and no more than `history` in all.
+pub spec fn Forecast.has_recorded(self, before: Forecast, bytes: Int, elapsed: Duration) -> Bool {
+  if elapsed == 0s { return identical(self, before) }
+  newest = @samples.last() else return false
+  foreseen = (before.average() * elapsed.micros()).floor_div(micros_per_second)
+  @has_settings(before.first_guess, before.history)
+    and @samples.size == min(before.samples.size + 1, @history)
+    and @samples[..@samples.size - 1] == before.samples.last_items(@samples.size - 1)
+    and newest.bytes == bytes
+    and newest.elapsed == elapsed
+    and newest.error == if before.is_unused() { 0 } else { max(foreseen - bytes, bytes - foreseen) }
+}
+
+// For the same downloads, larger errors never give a higher forecast.
+pub proof fn errors_only_lower_it(calm: Forecast, erratic: Forecast) {
+  require calm.first_guess == erratic.first_guess, calm.samples.size == erratic.samples.size
+  require every at, sample in calm.samples {
+    erratic.samples[at].bytes == sample.bytes
+      and erratic.samples[at].elapsed == sample.elapsed
+      and erratic.samples[at].error >= sample.error
+  }
+
+  claim erratic.discounted() <= calm.discounted()
+}

@@ -14,6 +14,8 @@ pub type Span = Duration where it >= 0s
 pub fn measure(bytes: i128, micros: i128) -> Throughput {
   require 0 <= bytes <= i128(1) << 100, micros > 0
 
+  claim result == rate_of(bytes, micros)
+
   Int((bytes * micros_per_second / micros).clamp(1, Int.max_value()))
 }
 
@@ -30,10 +32,18 @@ pub fn transfer_micros(bytes: ByteCount, throughput: Throughput) -> i128 {
 
 // Returns how many whole bytes arrive in this time.
 pub fn bytes_in(time: Span, throughput: Throughput) -> i128 {
+  claim result * micros_per_second <= time.micros() * throughput < (result + 1) * micros_per_second
+
   i128(time.micros()) * throughput / micros_per_second
 }
 
-// What claims take a download's time to be.
+// The claims are written in terms of these definitions.
+
+pub spec fn rate_of(bytes: Int, micros: Int) -> Int {
+  if micros <= 0 or bytes * micros_per_second < micros { return 1 }
+  min((bytes * micros_per_second).floor_div(micros), Int.max_value())
+}
+
 pub spec fn micros_to_fetch(bytes: Int, throughput: Throughput) -> Int {
   (bytes * micros_per_second).ceil_div(throughput)
 }
