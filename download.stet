@@ -1,7 +1,7 @@
 // The download that's running, and how fast it has been going lately.
 
 import ./stream { Quality }
-import ./throughput { ByteCount, Span, Throughput, measure }
+import ./throughput { ByteCount, Span, Throughput, measure, rate_of }
 
 // What to fetch: a chunk's position in the stream, the quality, and the size that was listed for
 // it.
@@ -21,11 +21,22 @@ pub type Download {
 }
   claim @older.bytes <= @newer.bytes <= @latest.bytes
   claim @older.elapsed <= @newer.elapsed <= @latest.elapsed
+  claim 2 * @older.elapsed.micros() <= @newer.elapsed.micros()
 
-pub fn Download.new(request: Request) -> Download { Download { request } }
+pub fn Download.new(request: Request) -> Download {
+  claim result.request == request and result.latest.bytes == 0 and result.latest.elapsed == 0s
+
+  Download { request }
+}
 
 pub fn Download.report(edit self, bytes: ByteCount, elapsed: Span) {
   require bytes >= @latest.bytes, elapsed >= @latest.elapsed
+
+  claim @request == old @request and @latest.bytes == bytes and @latest.elapsed == elapsed
+
+  // Throughput is only ever measured from the start, or from something that was reported.
+  claim @older == old @older or @older == old @newer
+  claim @newer == old @newer or @newer == @latest
 
   @latest = Progress { bytes, elapsed }
   if elapsed - @newer.elapsed >= @newer.elapsed { (@older, @newer) = (@newer, @latest) }
@@ -34,6 +45,11 @@ pub fn Download.report(edit self, bytes: ByteCount, elapsed: Span) {
 // The throughput of the download's later part, or none if no time has passed. An average of all of
 // it would hide a link that has collapsed after a fast start.
 pub fn Download.recent_throughput(self) -> Throughput? {
+  spec micros = @latest.elapsed.micros() - @older.elapsed.micros()
+
+  claim (result is none) == (@latest.elapsed == 0s)
+  claim if result is some(rate) { rate == rate_of(@latest.bytes - @older.bytes, micros) }
+
   time = @latest.elapsed - @older.elapsed
   if time == 0s { none } else { measure(@latest.bytes - @older.bytes, time.micros()) }
 }

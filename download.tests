@@ -29,3 +29,15 @@ test "a download that's over its listed size has nothing left" {
   download.report(100_001, 1s)
   expect download.bytes_left() == 0
 }
+
+test "with steady reports, from a half to three quarters of the time is measured" {
+  var download = started()
+  for second in 1..=130 {
+    download.report(second * second, second * 1s)
+
+    // The link speeds up, so that from second a to second b it averages a + b bytes a second.
+    rate = download.recent_throughput() else panic("time has passed")
+    since = rate - second
+    expect second / 4 <= since <= second / 2
+  }
+}
