@@ -89,6 +89,8 @@ pub type Chooser {
   download: Download? = none,
 }
   claim if @download is some(running) { is_next(@stream, running.request) }
+  claim @forecast.has_settings(@options.first_guess, @options.history)
+  claim every method { @options == old @options }
 
 pub fn Chooser.new(take chunks: List<Chunk>, options: Options = Options {}) -> Chooser
     fails Misuse | BadChunk {
@@ -97,6 +99,7 @@ pub fn Chooser.new(take chunks: List<Chunk>, options: Options = Options {}) -> C
   }
 
   claim if succeeds { result.consumed() == 0s }
+  claim if succeeds { result.options == options and result.forecast.is_unused() }
   claim succeeds
     == (are_playable(old chunks)
       and options.reserve <= options.max_buffer
@@ -133,10 +136,19 @@ pub fn Chooser.is_downloaded(self) -> Bool {
 }
 
 // How much should be consumed before the next download starts.
-pub fn Chooser.wait(self) -> Duration { max(@buffered() - @options.max_buffer, 0s) }
+pub fn Chooser.wait(self) -> Duration {
+  claim @buffered().micros() - result.micros() == min(@buffered(), @options.max_buffer).micros()
+
+  max(@buffered() - @options.max_buffer, 0s)
+}
 
 // The discounted forecast that plans are made with, in bytes per second.
-pub fn Chooser.throughput(self) -> Throughput { @forecast.discounted() }
+pub fn Chooser.throughput(self) -> Throughput {
+  claim result == @forecast.discounted() and result <= @forecast.average()
+  claim if @forecast.is_unused() { result == @options.first_guess }
+
+  @forecast.discounted()
+}
 
 // Returns the plan that `start` would follow, or none if every chunk has been downloaded.
 pub fn Chooser.plan(self) -> Plan? {
@@ -324,10 +336,20 @@ fn Chooser.outlook(self) -> Outlook {
 }
 
 fn Chooser.goals(self) -> Goals {
+  spec after_plan = min(@stream.next + @options.horizon, @stream.chunks.size)
+
+  claim result.reserve.micros()
+    == min(@options.reserve.micros(), total_micros(@stream.chunks[after_plan..]))
+  claim result.previous == @previous and result.switch_cost == @options.switch_cost
+
   // The reserve is for what comes after the plan. Without this, a short stream could never build
   // one, and would stay at its lowest quality.
   var beyond = @stream.length - @stream.downloaded
-  for chunk in @window() { beyond -= chunk.duration }
+  for at, chunk in @window() {
+    invariant beyond.micros() == total_micros(@stream.chunks[@stream.next + at..])
+
+    beyond -= chunk.duration
+  }
 
   Goals {
     reserve: min(@options.reserve, beyond),

@@ -115,6 +115,46 @@ test "a switch has to cost less than a plan can earn" {
   expect chooser.fetch(8_000_000) == 2
 }
 
+test "the defaults are the ones in the README" {
+  expect Options {} == Options {
+    horizon: 5,
+    history: 5,
+    reserve: 10s,
+    max_buffer: 30s,
+    switch_cost: 100,
+    first_guess: 125_000,
+    grace: 500ms,
+    restart_delay: 100ms,
+  }
+}
+
+test "the forecast starts at first_guess, and remembers `history` downloads" {
+  history = each(1, 2, 5, 8)
+  var chooser = Chooser(video(20), Options { history, first_guess: 777 })
+  expect chooser.throughput() == 777
+
+  // The slow download has to be forgotten, and then the errors that it caused.
+  _ = chooser.fetch(100_000)
+  for _ in 0..2 * history {
+    expect chooser.throughput() < 1_000_000
+    _ = chooser.fetch(1_000_000)
+  }
+
+  expect chooser.throughput() == 1_000_000
+}
+
+test "the reserve shrinks to what's left of the stream after the plan" {
+  // With 6s buffered, qualities 0, 1 and 2 of the next chunk would leave 7s, 6s and 4s.
+  (reserve, after_plan, quality) =
+    each((4s, 1m, 2), (5s, 1m, 1), (7s, 1m, 0), (7s, 6s + 1us, 0), (7s, 6s, 1), (7s, 0s, 2))
+  var chunks = video(3)
+  chunks[0].duration = 6s
+  chunks[2].duration = after_plan
+  var chooser = Chooser(chunks, Options { reserve, horizon: 1, switch_cost: 0 })
+  _ = chooser.fetch(200_000)
+  expect chooser.plan() == Plan { qualities: [quality], stall: 0s }
+}
+
 test "an empty stream has nothing to fetch" {
   var chooser = Chooser([])
   expect chooser.is_downloaded() and chooser.start() is none and chooser.start_at(0) is none
@@ -127,8 +167,8 @@ test "stalls that are too long for a Duration still aren't taken to be equal" {
 }
 
 // Has `buffered` left, and is fetching the stream's last chunk at 800 kB.
-fn on_last_chunk(buffered: Duration) -> Chooser {
-  var chooser = Chooser(video(11))
+fn on_last_chunk(buffered: Duration, options: Options = Options {}) -> Chooser {
+  var chooser = Chooser(video(11), options)
   for _ in 0..10 { _ = chooser.fetch(8_000_000) }
   expect chooser.start()?.size == 800_000
   chooser.consume(chooser.buffered() - buffered)
@@ -159,6 +199,21 @@ test "a replacement has to be in time after its delay too" {
   chooser.report(500_000, 5s)
   replacement = Request { chunk: 1, quality, size: sizes[quality] }
   expect chooser.advice() == Advice { replacement, finishes_in, instead_of: 11s }
+}
+
+test "restart_delay decides which replacement is in time, and whether any is sooner" {
+  (restart_delay, quality, finishes_in) = each((0s, 1, 4s), (500ms, 1, 4.5s), (501ms, 0, 2.501s))
+  var chooser = on_last_chunk(4.5s, Options { restart_delay })
+  chooser.report(0, 3s)
+  chooser.report(300_000, 6s)
+  expect chooser.advice() is some(advice)
+    and advice.replacement.quality == quality
+    and advice.finishes_in == finishes_in
+
+  chooser = on_last_chunk(4.5s, Options { restart_delay: 3s })
+  chooser.report(0, 3s)
+  chooser.report(300_000, 6s)
+  expect chooser.advice() is none
 }
 
 test "abandoning starts the replacement from nothing, and buffers no time" {
@@ -213,8 +268,9 @@ test "a download that's past its listed size is kept, even if there's an empty s
 }
 
 test "a silent download has its grace, and half of the buffer" {
-  (buffered, patience) = each((0s, 500ms), (8s, 8s))
-  var chooser = on_last_chunk(buffered)
+  (buffered, grace, patience) =
+    each((0s, 500ms, 500ms), (8s, 500ms, 8s), (0s, 20ms, 20ms), (8s, 9s, 9s))
+  var chooser = on_last_chunk(buffered, Options { grace })
   chooser.report(0, patience - 1us)
   expect chooser.advice() is none
   chooser.report(0, patience)
