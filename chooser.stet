@@ -92,13 +92,22 @@ pub type Chooser {
   claim @forecast.has_settings(@options.first_guess, @options.history)
   claim every method { @options == old @options }
 
+  // Switches are never counted from a chunk that wasn't played.
+  claim every method except [finish] { @previous == old @previous }
+  claim (@previous is none) == (@stream.next == 0)
+
+  // Only the end of a download changes the forecast.
+  claim every method except [finish, cancel, abandon_if_slow] {
+    identical(@forecast, old @forecast)
+  }
+
 pub fn Chooser.new(take chunks: List<Chunk>, options: Options = Options {}) -> Chooser
     fails Misuse | BadChunk {
   claim if succeeds {
     result.stream.chunks == old chunks and result.stream.next == 0
   }
 
-  claim if succeeds { result.consumed() == 0s }
+  claim if succeeds { result.consumed() == 0s and result.download is none }
   claim if succeeds { result.options == options and result.forecast.is_unused() }
   claim succeeds
     == (are_playable(old chunks)
@@ -170,7 +179,10 @@ pub fn Chooser.start(edit self) -> Request? fails Misuse {
   claim fails == (old @download is not none)
   claim if fails { identical(self, old self) }
   claim @stream == old @stream
-  claim if succeeds { (result is none) == @is_downloaded() }
+  claim if succeeds {
+    (result is none) == @is_downloaded() and @has_just_begun(result)
+  }
+
   claim if succeeds and result is some(request) {
     is_next(@stream, request)
       and (old self).plan() is some(plan)
@@ -186,7 +198,10 @@ pub fn Chooser.start(edit self) -> Request? fails Misuse {
 pub fn Chooser.start_at(edit self, quality: Int) -> Request? fails Misuse {
   claim succeeds
     == (old @download is none and (@is_downloaded() or 0 <= quality < @stream.quality_count))
-  claim if succeeds { (result is none) == @is_downloaded() }
+  claim if succeeds {
+    (result is none) == @is_downloaded() and @has_just_begun(result)
+  }
+
   claim if fails { identical(self, old self) }
   claim @stream == old @stream
   claim if succeeds and result is some(request) {
@@ -207,6 +222,7 @@ pub fn Chooser.report(edit self, bytes: Int, elapsed: Duration) fails Misuse {
     @download is some(running)
       and running.latest.bytes == bytes
       and running.latest.elapsed == elapsed
+      and running.request == (old @download)?.request
   }
 
   claim if fails { identical(self, old self) }
@@ -223,6 +239,15 @@ pub fn Chooser.finish(edit self, bytes: Int, elapsed: Duration) fails Misuse {
   claim succeeds == (old self).can_report(bytes, elapsed)
   claim if fails { identical(self, old self) } else { @stream.next == old @stream.next + 1 }
   claim @stream.chunks == old @stream.chunks and @consumed() == (old self).consumed()
+  claim if succeeds {
+    @download is none and @previous == (old @download)?.request.quality
+  }
+
+  claim if succeeds and bytes > 0 {
+    @forecast.has_recorded(old @forecast, bytes, elapsed)
+  } else {
+    identical(@forecast, old @forecast)
+  }
 
   @report(bytes, elapsed)
   finished = @download.take() else panic("report succeeds only while a download is running")
@@ -242,6 +267,7 @@ pub fn Chooser.cancel(edit self) fails Misuse {
   claim fails == (old @download is none) and @download is none
   claim if fails { identical(self, old self) }
   claim @stream == old @stream
+  claim if succeeds { @has_measured_download_of(old self) }
 
   canceled = @download.take() else fail :not_downloading
   @forecast.record(canceled.latest.bytes, canceled.latest.elapsed)
@@ -285,7 +311,9 @@ pub fn Chooser.advice(self) -> Advice? {
 pub fn Chooser.abandon_if_slow(edit self) -> Request? {
   claim result == (old self).advice()?.replacement
   claim if result is some(request) {
-    (old self).is_worth_switching_to(request) and @download == Download(request)
+    (old self).is_worth_switching_to(request)
+      and @download == Download(request)
+      and @has_measured_download_of(old self)
   } else {
     identical(self, old self)
   }
@@ -302,6 +330,7 @@ pub fn Chooser.consume(edit self, time: Duration) fails NotBuffered {
   claim succeeds == (0s <= time <= (old self).buffered())
   claim if fails { identical(self, old self) } else { @consumed() == (old self).consumed() + time }
   claim @stream.chunks == old @stream.chunks and @stream.next == old @stream.next
+  claim identical(@download, old @download)
 
   @stream.consume(time)
 }
@@ -375,6 +404,18 @@ pub spec fn Chooser.has_fetched(self, chunks: [Chunk], count: Int) -> Bool {
 
 spec fn Chooser.can_report(self, bytes: Int, elapsed: Duration) -> Bool {
   @download is some(running) and bytes >= running.latest.bytes and elapsed >= running.latest.elapsed
+}
+
+// Whether this request is running with nothing reported, or it's none and nothing is running.
+spec fn Chooser.has_just_begun(self, request: Request?) -> Bool {
+  running = @download else return request is none
+  request == running.request and running.latest.bytes == 0 and running.latest.elapsed == 0s
+}
+
+// Whether the forecast has taken in what was reported of the download that `before` was running.
+spec fn Chooser.has_measured_download_of(self, before: Chooser) -> Bool {
+  dropped = before.download else return false
+  @forecast.has_recorded(before.forecast, dropped.latest.bytes, dropped.latest.elapsed)
 }
 
 // Whether a request is for the first chunk that hasn't been downloaded, at one of its sizes.

@@ -76,6 +76,22 @@ test "a canceled download is asked for again, and slows the forecast" {
   expect chooser.start() == Request { chunk: 1, quality: 0, size: 200_000 }
 }
 
+test "switches are counted from the last chunk that finished, and not one that was canceled" {
+  // There's time for qualities that add up to 3, so the order depends on what came before.
+  (played, canceled, qualities) = each((0, 2, [1, 2]), (2, 0, [2, 1]))
+  var chunks = video(3)
+  chunks[0].duration = 4s
+  var chooser = Chooser(chunks, Options { switch_cost: 50 })
+  request = chooser.start_at(played) else panic("there's a first chunk")
+  chooser.finish(request.size, 1s * request.size / 200_000)
+  expect chooser.plan()?.qualities == copy qualities[..]
+
+  // It took no time, so the forecast is the same.
+  _ = chooser.start_at(canceled)
+  chooser.cancel()
+  expect chooser.plan()?.qualities == copy qualities[..]
+}
+
 test "a chunk may be smaller or larger than it was listed, and an empty one isn't measured" {
   var chooser = Chooser(video(1))
   _ = chooser.start()
