@@ -189,6 +189,11 @@ pub fn Chooser.start(edit self) -> Request? fails Misuse {
       and request.quality == plan.qualities[0]
   }
 
+  // The wait for the first chunk is as short as it can be.
+  claim if succeeds and result is some(request) and request.chunk == 0 {
+    every size in @stream.chunks[0].sizes { request.size <= size }
+  }
+
   if @download is not none { fail :already_downloading }
   plan = try @plan()
   @begin(plan.qualities[0])

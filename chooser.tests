@@ -25,6 +25,13 @@ test "a stream starts small, and climbs to the best quality on a fast link" {
   expect chooser.downloaded() == 8s and chooser.consumed() == 2.4s and chooser.buffered() == 5.6s
 }
 
+test "a stream begins with its smallest size, even if larger ones round to the same time" {
+  first_guess = each(1, 125_000, 10_000_000, Int.max_value())
+  chunks = List.filled(3, Chunk { duration: 1s, sizes: [1_005, 1_001, 1_010] })
+  var chooser = Chooser(chunks, Options { first_guess })
+  expect chooser.start() == Request { chunk: 0, quality: 1, size: 1_001 }
+}
+
 test "the same link gets a lower quality after the forecast has been wrong" {
   var steady = Chooser(video(3)), erratic = Chooser(video(3))
   for elapsed in [500ms, 500ms] {

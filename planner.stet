@@ -19,7 +19,15 @@ pub data Goals {
 
 // How a plan turns out. Each field matters only when those above it are equal, so no amount of
 // quality makes up for a stall.
-data Outcome { stall: i128, short_of_reserve: i128, score: i128 }
+data Outcome {
+  stall: i128,
+
+  // The first chunk's size, if nothing is buffered. Each of its bytes is then waited for, even when
+  // two sizes round to the same stall.
+  bytes_awaited: Int,
+  short_of_reserve: i128,
+  score: i128,
+}
 
 // Examines the smallest plan, and every plan that switches quality at most once. Only a plan's
 // first choice is acted on before the next is made, so a stream can still switch at every chunk.
@@ -31,6 +39,7 @@ pub fn best_plan(outlook: Outlook, goals: Goals) -> List<Quality> {
 
   // Only the first choice is acted on, so a stall that can't be avoided isn't brought forward.
   claim outlook.is_prompt(result[0])
+  claim if outlook.buffered == 0s { outlook.is_smallest(result[..1]) }
 
   var best = outlook.smallest_plan(), best_outcome = judge(outlook, goals, best)
   spec least = best
@@ -40,6 +49,10 @@ pub fn best_plan(outlook: Outlook, goals: Goals) -> List<Quality> {
   for first in 0..quality_count {
     invariant outlook.is_plan(best) and best_outcome.stall == outlook.stall_of(best)
     invariant best_outcome.stall <= outlook.stall_of(least)
+    invariant if outlook.buffered == 0s {
+      best_outcome.bytes_awaited == outlook.chunks[0].sizes[best[0]]
+        and best_outcome.bytes_awaited <= outlook.chunks[0].sizes[least[0]]
+    }
 
     for second in 0..quality_count {
       // With one quality, it makes no difference where the switch is.
@@ -47,6 +60,8 @@ pub fn best_plan(outlook: Outlook, goals: Goals) -> List<Quality> {
       for switch_at in 1..switch_end {
         plan = List<Quality>.filled_by(size, at => if at < switch_at { first } else { second })
         outcome = judge(outlook, goals, plan)
+        proof smallest_is_safest(outlook, least, plan)
+        proof smallest_is_safest(outlook, least, best)
         if outcome.is_better_than(best_outcome) { (best, best_outcome) = (plan, outcome) }
       }
     }
@@ -70,13 +85,15 @@ fn judge(outlook: Outlook, goals: Goals, plan: [Quality]) -> Outcome {
   prediction = outlook.predict(plan)
   Outcome {
     stall: prediction.stall,
+    bytes_awaited: if outlook.buffered == 0s { outlook.chunks[0].sizes[plan[0]] } else { 0 },
     short_of_reserve: max(goals.reserve.micros() - prediction.buffered, 0),
     score: score(outlook, goals, plan),
   }
 }
 
 fn Outcome.is_better_than(self, other: Outcome) -> Bool {
-  (@stall, @short_of_reserve, other.score) < (other.stall, other.short_of_reserve, @score)
+  (@stall, @bytes_awaited, @short_of_reserve, other.score)
+    < (other.stall, other.bytes_awaited, other.short_of_reserve, @score)
 }
 
 // Quality times duration, less the cost of the switches. It's scaled up by 100 times the plan's
