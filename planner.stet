@@ -1,7 +1,7 @@
 // Compares plans for the next few chunks, and picks the best.
 
 import ./outlook { Outlook, smallest_is_safest }
-import ./stream { Quality }
+import ./stream { Quality, total_micros }
 import ./throughput { Span }
 
 pub data Goals {
@@ -81,6 +81,8 @@ fn judge(outlook: Outlook, goals: Goals, plan: [Quality]) -> Outcome {
   proved require outlook.is_sound() and outlook.is_plan(plan)
 
   claim result.stall == outlook.stall_of(plan)
+  claim (result.stall, result.bytes_awaited, result.short_of_reserve, -result.score)
+    == rank_of(outlook, goals, plan)
 
   prediction = outlook.predict(plan)
   Outcome {
@@ -100,8 +102,16 @@ fn Outcome.is_better_than(self, other: Outcome) -> Bool {
 // size, so that the percentage and the average need no division. A stream lasts at most 2^60
 // microseconds, so overflowing would take 2^51 sizes in one plan, which no memory holds.
 fn score(outlook: Outlook, goals: Goals, plan: [Quality]) -> i128 {
+  proved require outlook.is_plan(plan)
+
+  claim result == score_of(outlook, goals, plan)
+
   var detail: i128 = 0, length: i128 = 0, steps: i128 = 0, previous = goals.previous
   for at, quality in plan {
+    invariant detail == detail_of(outlook, plan[..at]) and steps == steps_of(goals, plan[..at])
+    invariant length == total_micros(outlook.chunks[..at])
+    invariant previous == if at == 0 { goals.previous } else { plan[at - 1] }
+
     micros = outlook.chunks[at].duration.micros()
     detail += i128(quality) * micros
     length += micros
@@ -110,4 +120,37 @@ fn score(outlook: Outlook, goals: Goals, plan: [Quality]) -> i128 {
   }
 
   detail * 100 * plan.size - steps * goals.switch_cost * length
+}
+
+// The claims are written in terms of these definitions.
+
+// Lower is better, and each part matters only when those before it are equal.
+spec fn rank_of(outlook: Outlook, goals: Goals, plan: [Quality]) -> (Int, Int, Int, Int) {
+  first_size = outlook.chunks.first()?.sizes.get(plan.first() else 0) else 0
+  (
+    outlook.stall_of(plan),
+    if outlook.buffered == 0s { first_size } else { 0 },
+    max(goals.reserve.micros() - outlook.level_after(plan), 0),
+    -score_of(outlook, goals, plan),
+  )
+}
+
+spec fn score_of(outlook: Outlook, goals: Goals, plan: [Quality]) -> Int {
+  detail_of(outlook, plan) * 100 * plan.size
+    - steps_of(goals, plan) * goals.switch_cost * total_micros(outlook.chunks)
+}
+
+// Each chunk's quality times its duration.
+spec fn detail_of(outlook: Outlook, plan: [Quality]) -> Int {
+  quality = plan.last() else return 0
+  chunk = outlook.chunks.get(plan.size - 1) else return 0
+  detail_of(outlook, plan[..plan.size - 1]) + quality * chunk.duration.micros()
+}
+
+// How many steps the quality moves, up or down, from the chunk before the plan to its last.
+spec fn steps_of(goals: Goals, plan: [Quality]) -> Int {
+  quality = plan.last() else return 0
+  earlier = plan[..plan.size - 1]
+  before = earlier.last() else goals.previous else quality
+  steps_of(goals, earlier) + max(quality - before, before - quality)
 }
