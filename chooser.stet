@@ -8,7 +8,7 @@ pub module
 import ./download { Download }
 import ./forecast { Forecast }
 import ./outlook { Outlook }
-import ./planner { Goals, best_plan }
+import ./planner { Goals, best_plan, is_best }
 import ./stream { Stream, are_playable, total_micros }
 import ./throughput { micros_to_fetch, transfer_micros }
 
@@ -163,6 +163,7 @@ pub fn Chooser.throughput(self) -> Throughput {
 pub fn Chooser.plan(self) -> Plan? {
   claim (result is none) == @is_downloaded()
   claim if result is some(plan) { @is_safest(plan.qualities) }
+  claim if result is some(plan) { is_best(@outlook(), @goals(), plan.qualities) }
   claim if result is some(plan) {
     plan.stall.micros() == min(@outlook().stall_of(plan.qualities), longest_micros)
   }
@@ -284,7 +285,7 @@ pub fn Chooser.advice(self) -> Advice? {
   claim (result is not none) == (@has_run_long_enough() and @has_better_size())
   claim if result is some(advice) { @is_worth_switching_to(advice.replacement) }
   claim if result is some(advice) { @has_true_times(advice) }
-  claim if result is some(advice) { @begins_safest_plan(advice.replacement) }
+  claim if result is some(advice) { @begins_best_plan(advice.replacement) }
   claim if result is some(advice) { @is_in_time_or_soonest(advice.replacement) }
 
   // Whatever the throughput turns out to be, there's less to fetch than there was.
@@ -469,9 +470,9 @@ spec fn Chooser.has_true_times(self, advice: Advice) -> Bool {
     and advice.instead_of.micros() == min(time_left, longest_micros)
 }
 
-// Whether a replacement is the first choice of a plan that no other would stall less than, at the
-// running download's throughput, once the delay has been played out of the buffer.
-spec fn Chooser.begins_safest_plan(self, replacement: Request) -> Bool {
+// Whether a replacement is the first choice of the best plan, which no other would stall less than,
+// at the running download's throughput, once the delay has been played out of the buffer.
+spec fn Chooser.begins_best_plan(self, replacement: Request) -> Bool {
   running = @download else return false
   rate = running.recent_throughput() else return false
   left = if @buffered() > @options.restart_delay {
@@ -482,7 +483,7 @@ spec fn Chooser.begins_safest_plan(self, replacement: Request) -> Bool {
 
   ahead = Outlook { ..@outlook(), throughput: rate, buffered: left }
   any plan: List<Quality> {
-    ahead.is_safest(plan) and plan.first() == replacement.quality
+    plan.first() == replacement.quality and ahead.is_safest(plan) and is_best(ahead, @goals(), plan)
   }
 }
 

@@ -38,7 +38,7 @@ pub fn Outlook.predict(self, qualities: [Quality]) -> Prediction {
 pub fn Outlook.smallest_plan(self) -> List<Quality> {
   proved require @is_sound()
 
-  claim @is_plan(result) and @is_smallest(result)
+  claim @is_the_smallest(result)
 
   var plan = List<Quality>()
   for chunk in @chunks { plan.push(smallest(chunk.sizes)) }
@@ -50,6 +50,9 @@ fn smallest(sizes: [Int]) -> Quality {
   require sizes.size > 0
 
   claim result < sizes.size and every size in sizes { sizes[result] <= size }
+  claim every at, size in sizes {
+    if at > result { size > sizes[result] }
+  }
 
   var best: Quality = 0
   for quality, size in sizes {
@@ -77,6 +80,16 @@ pub spec fn Outlook.starts_plan(self, qualities: [Quality]) -> Bool {
 pub spec fn Outlook.is_smallest(self, qualities: [Quality]) -> Bool {
   @starts_plan(qualities) and every at, quality in qualities {
     every size in @chunks[at].sizes { @chunks[at].sizes[quality] <= size }
+  }
+}
+
+// Whether this is the plan that takes each chunk at its smallest, and the best quality of that
+// size.
+pub spec fn Outlook.is_the_smallest(self, qualities: [Quality]) -> Bool {
+  @is_plan(qualities) and @is_smallest(qualities) and every at, quality in qualities {
+    every better, size in @chunks[at].sizes {
+      if better > quality { size > @chunks[at].sizes[quality] }
+    }
   }
 }
 

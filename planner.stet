@@ -37,6 +37,8 @@ pub fn best_plan(outlook: Outlook, goals: Goals) -> List<Quality> {
   // This covers every plan that there is, and not only those that are examined.
   claim outlook.is_safest(result)
 
+  claim is_best(outlook, goals, result)
+
   // Only the first choice is acted on, so a stall that can't be avoided isn't brought forward.
   claim outlook.is_prompt(result[0])
   claim if outlook.buffered == 0s { outlook.is_smallest(result[..1]) }
@@ -54,12 +56,34 @@ pub fn best_plan(outlook: Outlook, goals: Goals) -> List<Quality> {
         and best_outcome.bytes_awaited <= outlook.chunks[0].sizes[least[0]]
     }
 
+    invariant is_leading(outlook, goals, least, best, best_outcome)
+    invariant best == least or best[0] < first
+    invariant wins_up_to(outlook, goals, least, best, first, 0, 0)
+
     for second in 0..quality_count {
+      invariant is_leading(outlook, goals, least, best, best_outcome)
+      invariant best == least or best[0] <= first
+      invariant wins_up_to(outlook, goals, least, best, first, second, 0)
+
       // With one quality, it makes no difference where the switch is.
       switch_end = if first == second { 2 } else { size }
       for switch_at in 1..switch_end {
+        invariant is_leading(outlook, goals, least, best, best_outcome)
+        invariant best == least or best[0] <= first
+        invariant wins_up_to(outlook, goals, least, best, first, second, switch_at)
+
         plan = List<Quality>.filled_by(size, at => if at < switch_at { first } else { second })
         outcome = judge(outlook, goals, plan)
+        prove switches_at(plan, switch_at)
+        prove every other: List<Quality> {
+          if outlook.is_plan(other)
+              and switches_at(other, switch_at)
+              and other[0] == first
+              and other[size - 1] == second {
+            other == plan
+          }
+        }
+
         proof smallest_is_safest(outlook, least, plan)
         proof smallest_is_safest(outlook, least, best)
         if outcome.is_better_than(best_outcome) { (best, best_outcome) = (plan, outcome) }
@@ -124,6 +148,50 @@ fn score(outlook: Outlook, goals: Goals, plan: [Quality]) -> i128 {
 
 // The claims are written in terms of these definitions.
 
+// Whether this is the plan that wins among those that are examined.
+pub spec fn is_best(outlook: Outlook, goals: Goals, plan: [Quality]) -> Bool {
+  any least: List<Quality> {
+    outlook.is_the_smallest(least)
+      and is_contender(outlook, goals, least, plan)
+      and every other: List<Quality> {
+        every at in 1..=other.size {
+          if outlook.is_plan(other) and switches_at(other, at) {
+            wins(outlook, goals, least, plan, other)
+          }
+        }
+      }
+  }
+}
+
+// Whether a plan keeps one quality before this position, and one from there on.
+spec fn switches_at(plan: [Quality], position: Int) -> Bool {
+  every at, quality in plan {
+    quality == if at < position { plan[0] } else { plan[plan.size - 1] }
+  }
+}
+
+// Whether a plan is the smallest one, or switches at most once and is better than that.
+spec fn is_contender(outlook: Outlook, goals: Goals, least: [Quality], plan: [Quality]) -> Bool {
+  plan == least
+    or (outlook.is_plan(plan)
+      and rank_of(outlook, goals, plan) < rank_of(outlook, goals, least)
+      and any at in 1..=plan.size { switches_at(plan, at) })
+}
+
+// If plans tie, the smallest plan wins, and then the one with the lower first quality.
+spec fn wins(
+  outlook: Outlook,
+  goals: Goals,
+  least: [Quality],
+  plan: [Quality],
+  other: [Quality],
+) -> Bool {
+  ours = rank_of(outlook, goals, plan)
+  theirs = rank_of(outlook, goals, other)
+  ours < theirs
+    or (ours == theirs and (plan == least or (plan.first() else 0) <= (other.first() else 0)))
+}
+
 // Lower is better, and each part matters only when those before it are equal.
 spec fn rank_of(outlook: Outlook, goals: Goals, plan: [Quality]) -> (Int, Int, Int, Int) {
   first_size = outlook.chunks.first()?.sizes.get(plan.first() else 0) else 0
@@ -153,4 +221,39 @@ spec fn steps_of(goals: Goals, plan: [Quality]) -> Int {
   earlier = plan[..plan.size - 1]
   before = earlier.last() else goals.previous else quality
   steps_of(goals, earlier) + max(quality - before, before - quality)
+}
+
+// These two say how far the search has got.
+
+spec fn is_leading(
+  outlook: Outlook,
+  goals: Goals,
+  least: [Quality],
+  best: [Quality],
+  outcome: Outcome,
+) -> Bool {
+  outlook.is_plan(best)
+    and is_contender(outlook, goals, least, best)
+    and (outcome.stall, outcome.bytes_awaited, outcome.short_of_reserve, -outcome.score)
+      == rank_of(outlook, goals, best)
+}
+
+spec fn wins_up_to(
+  outlook: Outlook,
+  goals: Goals,
+  least: [Quality],
+  best: [Quality],
+  first: Int,
+  second: Int,
+  switch_at: Int,
+) -> Bool {
+  every other: List<Quality> {
+    every at in 1..=other.size {
+      if outlook.is_plan(other)
+          and switches_at(other, at)
+          and (other[0], other[other.size - 1], at) < (first, second, switch_at) {
+        wins(outlook, goals, least, best, other)
+      }
+    }
+  }
 }

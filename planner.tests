@@ -43,6 +43,22 @@ test "a long chunk gets the quality before a short one" {
   expect plan_for([usual, long], 4s, switch_cost: 0) == [1, 2]
 }
 
+test "if plans tie, the smallest wins" {
+  // With no duration there's nothing to gain, so every plan that's in time is as good.
+  instant = Chunk { duration: 0s, sizes: [2_000, 1_000, 4_000] }
+  expect plan_for([instant, instant], 1m) == [1, 1]
+}
+
+test "if other plans tie, the one with the lower first quality wins" {
+  // [2, 1] has the same quality and the same switch, and is in time too.
+  expect plan_for([usual, usual], 4s, switch_cost: 50) == [1, 2]
+}
+
+test "a plan that switches twice isn't examined, even if it would be better" {
+  heavy = Chunk { duration: 2s, sizes: [1_000, 90_000, 90_000] }
+  expect plan_for([usual, heavy, usual], 1m, switch_cost: 0) == [0, 0, 2]
+}
+
 test "the only safe plan is found, even if it switches at every chunk" {
   up = Chunk { duration: 1s, sizes: [1_000, 9_000] }
   down = Chunk { duration: 1s, sizes: [9_000, 1_000] }
