@@ -103,6 +103,7 @@ pub type Chooser {
 
 pub fn Chooser.new(take chunks: List<Chunk>, options: Options = Options {}) -> Chooser
     fails Misuse | BadChunk {
+  claim never panics
   claim if succeeds {
     result.stream.chunks == old chunks and result.stream.next == 0
   }

@@ -5,9 +5,12 @@ import ./throughput { ByteCount, Span, Throughput, bytes_in, measure, micros_per
 // How many downloads are remembered. The upper limit keeps their totals inside an i128.
 pub type History = Int where 1 <= it <= 65_535
 
+// More bytes than the fastest link could carry in the longest time.
+const largest_error = i128(1) << 104
+
 // `error` is how far `bytes` was from what the forecast had expected in that time, either way.
 type Sample { bytes: ByteCount, elapsed: Duration, error: i128 }
-  where elapsed > 0s, 0 <= error <= i128(1) << 104
+  where elapsed > 0s, 0 <= error <= largest_error
 
 pub type Forecast { first_guess: Throughput, history: History, samples: List<Sample> = [] }
   where samples.size <= history
@@ -38,6 +41,7 @@ pub fn Forecast.discounted(self) -> Throughput {
   spec padded = arrived + @samples.sum(sample => sample.error)
   claim if padded > 0 { result == max((@average() * arrived).floor_div(padded), 1) }
 
+  proof sum_bounds(@samples, sample => sample.error, 0, largest_error)
   error = @samples.sum(sample => sample.error)
   if error == 0 { return @expected() }
   bytes = @total_bytes()

@@ -125,7 +125,7 @@ fn Outcome.is_better_than(self, other: Outcome) -> Bool {
 // Quality times duration, less the cost of the switches. It's scaled up by 100 times the plan's
 // size, so that the percentage and the average need no division. A stream lasts at most 2^60
 // microseconds, so overflowing would take 2^51 sizes in one plan, which no memory holds.
-fn score(outlook: Outlook, goals: Goals, plan: [Quality]) -> i128 {
+pub fn score(outlook: Outlook, goals: Goals, plan: [Quality]) -> i128 {
   proved require outlook.is_plan(plan)
 
   claim result == score_of(outlook, goals, plan)

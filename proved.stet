@@ -1,6 +1,8 @@
-// This file is only here for its proofs, which are about whole series of calls.
+// This file is only here for its proofs, which are about any calls that could be made.
 
 import ./chooser { Chooser, Chunk, Options }
+import ./outlook { Outlook }
+import ./planner { score }
 
 pub type Call =
   | start
@@ -40,4 +42,24 @@ pub fn buffer_is_accounted_for(chunks: List<Chunk>, options: Options, calls: [Ca
   }
 
   picker.buffered().micros() == downloaded - consumed and consumed <= downloaded
+}
+
+// The other claims only cover calls that return. This makes any call of any chooser, and then asks
+// it everything. The two exceptions have sums that could overflow, but only for a plan that's
+// larger than any memory.
+pub fn no_call_panics(edit picker: Chooser, call: Call) {
+  claim never panics except [score, Outlook.predict]
+
+  match call {
+    :start => _ = picker.start() catch _ {}
+    :start_at(quality) => _ = picker.start_at(quality) catch _ {}
+    :report(bytes, elapsed) => picker.report(bytes, elapsed) catch _ {}
+    :abandon_if_slow => _ = picker.abandon_if_slow()
+    :finish(bytes, elapsed) => picker.finish(bytes, elapsed) catch _ {}
+    :cancel => picker.cancel() catch _ {}
+    :consume(time) => picker.consume(time) catch _ {}
+  }
+
+  _ = (picker.plan(), picker.advice(), picker.wait(), picker.throughput())
+  _ = (picker.buffered(), picker.downloaded(), picker.consumed(), picker.is_downloaded())
 }
