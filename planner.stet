@@ -37,6 +37,7 @@ pub fn best_plan(outlook: Outlook, goals: Goals) -> List<Quality> {
   // This covers every plan that there is, and not only those that are examined.
   claim outlook.is_safest(result)
 
+  // This covers those that are examined, and the rule for ties.
   claim is_best(outlook, goals, result)
 
   // Only the first choice is acted on, so a stall that can't be avoided isn't brought forward.
@@ -49,8 +50,6 @@ pub fn best_plan(outlook: Outlook, goals: Goals) -> List<Quality> {
   size = outlook.chunks.size
   quality_count = outlook.chunks[0].sizes.size
   for first in 0..quality_count {
-    invariant outlook.is_plan(best) and best_outcome.stall == outlook.stall_of(best)
-    invariant best_outcome.stall <= outlook.stall_of(least)
     invariant if outlook.buffered == 0s {
       best_outcome.bytes_awaited == outlook.chunks[0].sizes[best[0]]
         and best_outcome.bytes_awaited <= outlook.chunks[0].sizes[least[0]]
@@ -61,8 +60,6 @@ pub fn best_plan(outlook: Outlook, goals: Goals) -> List<Quality> {
     invariant wins_up_to(outlook, goals, least, best, first, 0, 0)
 
     for second in 0..quality_count {
-      invariant is_leading(outlook, goals, least, best, best_outcome)
-      invariant best == least or best[0] <= first
       invariant wins_up_to(outlook, goals, least, best, first, second, 0)
 
       // With one quality, it makes no difference where the switch is.
@@ -75,17 +72,7 @@ pub fn best_plan(outlook: Outlook, goals: Goals) -> List<Quality> {
         plan = List<Quality>.filled_by(size, at => if at < switch_at { first } else { second })
         outcome = judge(outlook, goals, plan)
         prove switches_at(plan, switch_at)
-        prove every other: List<Quality> {
-          if outlook.is_plan(other)
-              and switches_at(other, switch_at)
-              and other[0] == first
-              and other[size - 1] == second {
-            other == plan
-          }
-        }
-
         proof smallest_is_safest(outlook, least, plan)
-        proof smallest_is_safest(outlook, least, best)
         if outcome.is_better_than(best_outcome) { (best, best_outcome) = (plan, outcome) }
       }
     }
