@@ -4,12 +4,14 @@
 None.
 
 ## Rules that must always hold
-1. I'm never given a plan that's predicted to stall when another plan would avoid stalling.
+1. I'm never given a plan that's predicted to stall when another plan would avoid stalling. That
+   goes for the plan behind a replacement too.
 2. My download is abandoned only for a smaller one that's predicted to finish sooner.
 3. My buffered time is always the time that I've downloaded minus the time that I've consumed, and
    is never negative.
 4. Past errors only ever lower my throughput forecast, and never raise it. This is about the
-   forecast, and not the next chunk's quality: a lower forecast may lead to a plan that starts higher.
+   forecast, and not the next chunk's quality: a lower forecast may lead to a plan that starts
+   higher.
 5. I'm asked for every chunk, in order, at a quality that exists.
 6. A call that's refused changes nothing.
 7. My plan is chosen from those that change quality at most once, and the one that takes each chunk
@@ -39,4 +41,4 @@ None.
 - Throughput is never taken to be under a byte a second. A predicted time that's too long for a
   Duration is shown as the longest one.
 - A download that `start_at` began can be advised against like any other. Starting before `wait` is
-  over is allowed.
+  over is allowed, but a plan never counts on more than `max_buffer` to cover a download.

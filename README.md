@@ -49,7 +49,7 @@ To seek, make a new Chooser from the chunks that are left.
 ## How it chooses
 The forecast is the last few downloads' bytes over their time. It's divided by 1 + e, where e is its recent errors as a share of the bytes that arrived.
 
-It examines each plan that switches quality at most once, and the plan that takes every chunk at its smallest. The least stall wins, then the nearest to keeping the reserve, and then the most quality less the cost of switching. Every step of quality counts the same, weighted by the chunk's duration. The work grows as (qualities × horizon)². With 10 qualities, a choice took about 35 µs, and with 100 and a horizon of 50, about 0.3 s.
+It examines each plan that switches quality at most once, and the plan that takes every chunk at its smallest. The least stall wins, then the smallest first chunk if nothing is buffered, then the nearest to keeping the reserve, and then the most quality less the cost of switching. Every step of quality counts the same, weighted by the chunk's duration. The work grows as (qualities × horizon)². With 10 qualities, a choice took about 35 µs, and with 100 and a horizon of 50, about 0.3 s.
 
 A download is judged once it has had its grace, and has run for as long as what's left in the buffer. If its own recent throughput says that it will stall, the chooser plans again at that throughput, and advises the new choice if that would finish sooner.
 
@@ -67,14 +67,39 @@ Pass options as in `Chooser(chunks, Options { reserve: 2s, max_buffer: 5s })`. T
 | `restart_delay` | 100ms | How long a replacement takes to begin arriving. |
 
 ## What's proved
+These hold for any stream, options and calls.
+
+**Plans**
 - `start` follows a plan that's predicted to stall no longer than any other choice of qualities for those chunks, examined or not. So if any plan avoids stalling, that one does.
-- A download is advised against or abandoned only if it's predicted to stall, and its replacement to finish sooner. The whole replacement is always smaller than what was left of the listed size. Measuring the throughput for those predictions is only tested.
-- After any series of calls, buffered time is exactly the time downloaded minus the time consumed, and is never negative.
-- The discount never raises the forecast, and doesn't lower it if no errors were recorded. Working out the forecast and its errors is only tested.
-- Every request is for the first chunk that isn't downloaded, at a quality that it has. A call that's refused changes nothing.
+- That plan is the best of those examined, in the order above. If plans tie, the smallest wins, and then the one with the lower first quality.
+- Switches are counted from the last chunk that finished, and never from one that was canceled or abandoned.
+- `start` asks for a stream's first chunk at its smallest size.
+
+**Abandoning**
+- There's advice exactly when a download has run long enough to be judged, is predicted to stall, and has a size that's predicted to finish sooner. `abandon_if_slow` follows that advice, and otherwise changes nothing.
+- The replacement is predicted to finish sooner, and the whole of it is smaller than what was left of the listed size. The advice's two times are those predictions, or the longest Duration if they're longer.
+- The replacement begins the best plan at the download's recent throughput, with `restart_delay` taken out of the buffer, and no other plan would stall less. If any size is predicted to arrive in time, so is the replacement. If none is, none would be quicker.
+
+**The forecast**
+- It's the last `history` downloads' bytes over their time, divided by 1 + e, rounded down, and at least 1. Until there are any, it's `first_guess`. Every download that ends goes into it, unless it took no time or finished with no bytes.
+- Errors never raise it: it's at most that average, it's the average if there were no errors, and larger errors for the same downloads never give a higher one. That's about the forecast, and not the next chunk's quality. A lower forecast may lead to a plan that starts higher, as [1, 1, 1, 1, 1] does against [0, 0, 2, 2, 2].
+
+**The buffer and the calls**
+- After any series of calls, buffered time is exactly the time of the chunks that have finished minus the time consumed, and is never negative. `wait` is how far that's over `max_buffer`.
+- Every request is for the first chunk that isn't downloaded, at a quality that it has. `start` returns none only when every chunk is downloaded.
+- A call is refused exactly when it's out of turn or out of range, and then changes nothing.
+- The options that you pass are the ones that all of these rules use, and no call changes them.
+- No call panics, unless it's in one of the two functions that are named below.
+
+## Where the proofs stop
+- They're about predictions. A real link can be slower than its forecast, and a heavy stretch beyond the horizon can still stall.
+- A quality that you give `start_at` may stall.
+- A running download's recent throughput is proved to be its bytes over its time since some earlier point, which is no later than halfway through. Which of your reports that point is, is only tested.
+- The guards in `score` and `Outlook.predict`, which add up a plan's quality and its stall, are checked at run time. Overflowing those sums would take a plan that's larger than any memory.
+- Nothing is proved about how much time or memory a call takes, or about the demo.
 
 ## What's only tested
-- That the plan is the best of those examined for reserve, quality and switching, against a model that plays plans out second by second.
-- That a late download does get replaced when a smaller one would be in time.
+- That a download's recent throughput forgets a fast start.
+- The options' defaults, and which failure a refused call gives.
+- That the proofs' arithmetic for stalls and ranking agrees with a model that plays plans out second by second.
 - Whole streams on steady, jittery, collapsing and silent links, all of them simulated.
-- That extreme sizes and times don't overflow. Some indexes and sums are checked at run time.
