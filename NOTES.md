@@ -25,7 +25,7 @@ None.
 ## Other rules that a user would notice
 - Predictions take playback to run in real time, and to resume as soon as a late chunk arrives. A
   chunk that arrives just as the buffer empties isn't a stall. Download times round up to a
-  microsecond, but with nothing buffered, the next chunk is always taken at its smallest size.
+  microsecond, but with nothing buffered, `start` always takes the smallest size.
 - The reserve applies at a plan's end, so the buffer can dip below it on the way. It shrinks to the
   length of the stream that's left after the plan, so the last chunks may spend it.
 - If plans tie, the smallest plan wins, and then the one with the lower first quality.
