@@ -325,6 +325,40 @@ test "a late download is replaced whenever some size would be in time" (
   }
 }
 
+// Has `buffered` left, and has just asked for the last of these sizes, for the stream's last chunk.
+fn fetching(sizes: List<Int>, buffered: Duration, options: Options) -> Chooser {
+  var chooser = Chooser([buffered, 2s].map(duration => Chunk { duration, sizes }), options)
+  _ = chooser.start_at(sizes.size - 1)
+  chooser.finish(1_000_000, 1s)
+  _ = chooser.start_at(sizes.size - 1)
+  chooser
+}
+
+test "the wait for a download's first byte isn't taken for a slow link" {
+  // The link answers after a second, and then carries 100 kB a second. So this download is just in
+  // time, and starting the smaller one halfway through it would stall for 300 ms.
+  var chooser = fetching([80_000, 200_000], 3s, Options { restart_delay: 1s })
+  for at, bytes in [0, 0, 50_000, 100_000, 150_000] {
+    chooser.consume(500ms)
+    chooser.report(bytes, (at + 1) * 500ms)
+    expect chooser.advice() is none
+  }
+}
+
+test "a replacement isn't abandoned before it was due to begin arriving" {
+  var chooser = fetching([20_000, 100_000, 4_000_000], 6s, Options { restart_delay: 2s })
+  chooser.consume(3s)
+  chooser.report(300_000, 3s)
+  expect chooser.advice()?.finishes_in == 3s
+  expect chooser.abandon_if_slow()?.quality == 1
+
+  chooser.consume(2s)
+  chooser.report(0, 2s)
+  expect chooser.advice() is none
+  chooser.report(0, 2s + 1us)
+  expect chooser.advice()?.replacement.quality == 0
+}
+
 // Generated numbers lean toward the ends of their ranges, so this also looks for overflows.
 type Step =
   | start
