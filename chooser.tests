@@ -359,6 +359,40 @@ test "a replacement isn't abandoned before it was due to begin arriving" {
   expect chooser.advice()?.replacement.quality == 0
 }
 
+const tick = 10ms
+
+// A link that answers each request after a wait, and then carries a kilobyte in each tick. The
+// caller reports on a timer, and `restart_delay` may be `spare_ticks` longer than the real wait.
+data SteadyLink { wait_ticks: u8, spare_ticks: u8, timer_ticks: u8 } where timer_ticks >= 1
+
+test "on a steady link, advice is right about what would really happen" (
+  link: SteadyLink,
+  kilobytes: [u8; 3],
+) {
+  wait = Int(link.wait_ticks)
+  restart_delay = (wait + each(0, Int(link.spare_ticks))) * tick
+  sizes = kilobytes.sorted().map(size => Int(size) * 1_000)
+
+  // These count ticks from the first request.
+  var requested = 0, arrival = wait + sizes[2] / 1_000, now = Int(link.timer_ticks)
+  runs_dry = arrival * each(0, 80, 95, 100) / 100
+
+  var chooser = fetching(sizes, runs_dry * tick, Options { restart_delay, grace: each(0s, 500ms) })
+  while now < arrival {
+    chooser.consume(min(link.timer_ticks * tick, chooser.buffered()))
+    chooser.report(max(now - requested - wait, 0) * 1_000, (now - requested) * tick)
+    if chooser.advice() is some(advice) {
+      new_arrival = now + wait + advice.replacement.size / 1_000
+      expect arrival > runs_dry and new_arrival < arrival
+      expect new_arrival <= max(runs_dry, now) or advice.finishes_in > chooser.buffered()
+      _ = chooser.abandon_if_slow()
+      (requested, arrival) = (now, new_arrival)
+    }
+
+    now += link.timer_ticks
+  }
+}
+
 // Generated numbers lean toward the ends of their ranges, so this also looks for overflows.
 type Step =
   | start
