@@ -51,7 +51,7 @@ The forecast is the last few downloads' bytes over their time. It's divided by 1
 
 It examines each plan that switches quality at most once, and the plan that takes every chunk at its smallest. The least stall wins, then the smallest first chunk if nothing is buffered, then the nearest to keeping the reserve, and then the most quality less the cost of switching. Every step of quality counts the same, weighted by the chunk's duration. The work grows as (qualities × horizon)². With 10 qualities, a choice took about 35 µs, and with 100 and a horizon of 50, about 0.3 s.
 
-A download is judged once it has had its grace, and has run for as long as what's left in the buffer. If its own recent throughput says that it will stall, the chooser plans again at that throughput, and advises the new choice if that would finish sooner.
+A download is judged once it has had its grace, and has run for as long as what's left in the buffer. If its own recent throughput says that it will stall, the chooser plans again at that throughput, and advises the new choice if that would finish sooner. That throughput leaves out the wait for the first byte, which is taken to be `restart_delay`.
 
 Pass options as in `Chooser(chunks, Options { reserve: 2s, max_buffer: 5s })`. The defaults suit video.
 
@@ -64,7 +64,7 @@ Pass options as in `Chooser(chunks, Options { reserve: 2s, max_buffer: 5s })`. T
 | `switch_cost` | 100 | What a switch of one step costs, as a percentage of what that step gains for one chunk. It has to be under 100 × `horizon`. |
 | `first_guess` | 125,000 | The bytes per second to assume until some have been measured. |
 | `grace` | 500ms | How long a download runs before it can be judged. |
-| `restart_delay` | 100ms | How long a replacement takes to begin arriving. |
+| `restart_delay` | 100ms | How long a download or its replacement takes to begin arriving. |
 
 ## What's proved
 These hold for any stream, options and calls.
@@ -94,12 +94,13 @@ These hold for any stream, options and calls.
 ## Where the proofs stop
 - They're about predictions. A real link can be slower than its forecast, and a heavy stretch beyond the horizon can still stall.
 - A quality that you give `start_at` may stall.
-- A running download's recent throughput is proved to be its bytes over its time since some earlier point, which is no later than halfway through. Which of your reports that point is, is only tested.
+- A running download's recent throughput is proved to be its bytes over its time since some earlier point, which is no later than halfway through, or else is the end of `restart_delay`. Which of your reports that point is, is only tested.
 - The guards in `score` and `Outlook.predict`, which add up a plan's quality and its stall, are checked at run time. Overflowing those sums would take a plan that's larger than any memory.
 - Nothing is proved about how much time or memory a call takes, or about the demo.
 
 ## What's only tested
 - That a download's recent throughput forgets a fast start.
+- That on a steady link that answers within `restart_delay`, an abandoned download really was late, and its replacement really is sooner.
 - The options' defaults, and which failure a refused call gives.
 - That the proofs' arithmetic for stalls and ranking agrees with a model that plays plans out second by second.
 - Whole streams on steady, jittery, collapsing and silent links, all of them simulated.

@@ -47,7 +47,7 @@ pub data Options {
   // How long a download runs before it can be judged too slow.
   grace: Span = 500ms,
 
-  // How long a replacement takes to begin arriving, which is about one round trip.
+  // How long a download or its replacement takes to begin arriving, which is about one round trip.
   restart_delay: Span = 100ms,
 }
 
@@ -299,11 +299,11 @@ pub fn Chooser.advice(self) -> Advice? {
 
   // A slow spell may pass, so a download can spend half of the buffer before it's judged.
   if running.latest.elapsed < max(@buffered(), @options.grace) { return none }
-  recent = try running.recent_throughput()
+  delay = @options.restart_delay
+  recent = try running.recent_throughput(delay)
   time_left = transfer_micros(running.bytes_left(), recent)
   if time_left <= @buffered().micros() { return none }
 
-  delay = @options.restart_delay
   slowed = Outlook { ..@outlook(), throughput: recent, buffered: max(@buffered() - delay, 0s) }
   replacement = @request_at(best_plan(slowed, @goals())[0])
   new_time = transfer_micros(replacement.size, recent) + delay.micros()
@@ -448,7 +448,7 @@ spec fn Chooser.has_run_long_enough(self) -> Bool {
 // though it starts late and from nothing.
 spec fn Chooser.is_better_size(self, size: Int) -> Bool {
   running = @download else return false
-  rate = running.recent_throughput() else return false
+  rate = running.recent_throughput(@options.restart_delay) else return false
   time_left = micros_to_fetch(running.request.size - running.latest.bytes, rate)
   time_left > @buffered().micros() and @micros_to_replace(size, rate) < time_left
 }
@@ -464,7 +464,7 @@ spec fn Chooser.is_worth_switching_to(self, replacement: Request) -> Bool {
 
 spec fn Chooser.has_true_times(self, advice: Advice) -> Bool {
   running = @download else return false
-  rate = running.recent_throughput() else return false
+  rate = running.recent_throughput(@options.restart_delay) else return false
   new_time = @micros_to_replace(advice.replacement.size, rate)
   time_left = micros_to_fetch(running.request.size - running.latest.bytes, rate)
   advice.finishes_in.micros() == min(new_time, longest_micros)
@@ -475,7 +475,7 @@ spec fn Chooser.has_true_times(self, advice: Advice) -> Bool {
 // at the running download's throughput, once the delay has been played out of the buffer.
 spec fn Chooser.begins_best_plan(self, replacement: Request) -> Bool {
   running = @download else return false
-  rate = running.recent_throughput() else return false
+  rate = running.recent_throughput(@options.restart_delay) else return false
   left = if @buffered() > @options.restart_delay {
     @buffered() - @options.restart_delay
   } else {
@@ -492,7 +492,7 @@ spec fn Chooser.begins_best_plan(self, replacement: Request) -> Bool {
 // size could. This is the harm that a bad plan would do, so it's stated without one.
 spec fn Chooser.is_in_time_or_soonest(self, replacement: Request) -> Bool {
   running = @download else return false
-  rate = running.recent_throughput() else return false
+  rate = running.recent_throughput(@options.restart_delay) else return false
   chunk = @stream.chunks.get(@stream.next) else return false
   arrival = @micros_to_replace(replacement.size, rate)
   arrival <= @buffered().micros()

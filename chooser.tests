@@ -200,7 +200,7 @@ fn on_last_chunk(buffered: Duration, options: Options = Options {}) -> Chooser {
 
 test "a download that would stall is swapped for the best one that wouldn't" {
   var chooser = on_last_chunk(4.5s)
-  chooser.report(225_000, 4.5s)
+  chooser.report(225_000, 4.6s)
   smallest = Request { chunk: 10, quality: 0, size: 200_000 }
   expect chooser.advice() == Advice { replacement: smallest, finishes_in: 4.1s, instead_of: 11.5s }
 
@@ -219,7 +219,7 @@ test "a replacement has to be in time after its delay too" {
   _ = chooser.start_at(2)
   chooser.finish(1_600_000, 200ms)
   _ = chooser.start_at(2)
-  chooser.report(500_000, 5s)
+  chooser.report(500_000, 5.1s)
   replacement = Request { chunk: 1, quality, size: sizes[quality] }
   expect chooser.advice() == Advice { replacement, finishes_in, instead_of: 11s }
 }
@@ -254,7 +254,7 @@ test "abandoning starts the replacement from nothing, and buffers no time" {
 
 test "a download that will just be in time is kept" {
   var chooser = on_last_chunk(4s)
-  chooser.report(400_000, 4s)
+  chooser.report(400_000, 4.1s)
   expect chooser.advice() is none
   chooser.consume(1us)
   expect chooser.advice()?.replacement.quality == 0
@@ -263,11 +263,11 @@ test "a download that will just be in time is kept" {
 test "a late download is kept if its replacement would only tie with it" {
   // At 100 kB a second, the smallest size takes 2 seconds, after a delay of 100 ms.
   var chooser = on_last_chunk(0s)
-  chooser.report(590_000, 5.9s)
+  chooser.report(590_000, 6s)
   expect chooser.advice() is none
 
   chooser = on_last_chunk(0s)
-  chooser.report(589_900, 5.899s)
+  chooser.report(589_900, 5.999s)
   expect chooser.advice()?.instead_of == 2.101s
 }
 
@@ -293,7 +293,7 @@ test "a download that's past its listed size is kept, even if there's an empty s
 test "a silent download has its grace, and half of the buffer" {
   (buffered, grace, patience) =
     each((0s, 500ms, 500ms), (8s, 500ms, 8s), (0s, 20ms, 20ms), (8s, 9s, 9s))
-  var chooser = on_last_chunk(buffered, Options { grace })
+  var chooser = on_last_chunk(buffered, Options { grace, restart_delay: 10ms })
   chooser.report(0, patience - 1us)
   expect chooser.advice() is none
   chooser.report(0, patience)
@@ -348,7 +348,7 @@ test "the wait for a download's first byte isn't taken for a slow link" {
 test "a replacement isn't abandoned before it was due to begin arriving" {
   var chooser = fetching([20_000, 100_000, 4_000_000], 6s, Options { restart_delay: 2s })
   chooser.consume(3s)
-  chooser.report(300_000, 3s)
+  chooser.report(100_000, 3s)
   expect chooser.advice()?.finishes_in == 3s
   expect chooser.abandon_if_slow()?.quality == 1
 

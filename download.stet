@@ -42,16 +42,22 @@ pub fn Download.report(edit self, bytes: ByteCount, elapsed: Span) {
   if elapsed - @newer.elapsed >= @newer.elapsed { (@older, @newer) = (@newer, @latest) }
 }
 
-// The throughput of the download's later part, or none if no time has passed. An average of all of
-// it would hide a link that has collapsed after a fast start.
-pub fn Download.recent_throughput(self) -> Throughput? {
-  spec micros = @latest.elapsed.micros() - @older.elapsed.micros()
+// The throughput of the download's later part, or none if there's no time to measure yet. An
+// average of all of it would hide a link that has collapsed after a fast start.
+//
+// `delay` is how long a request takes to begin arriving. That wait is left out, since the bytes
+// that are left won't wait again, and counting it would make starting over look better than it is.
+pub fn Download.recent_throughput(self, delay: Span) -> Throughput? {
+  spec micros = @latest.elapsed.micros()
+    - max(@older.elapsed.micros(), if @older.bytes == 0 { delay.micros() } else { 0 })
 
-  claim (result is none) == (@latest.elapsed == 0s)
+  claim (result is none) == (micros <= 0)
+  claim if @latest.elapsed > delay { result is not none }
   claim if result is some(rate) { rate == rate_of(@latest.bytes - @older.bytes, micros) }
 
-  time = @latest.elapsed - @older.elapsed
-  if time == 0s { none } else { measure(@latest.bytes - @older.bytes, time.micros()) }
+  since = if @older.bytes == 0 { max(@older.elapsed, delay) } else { @older.elapsed }
+  time = @latest.elapsed - since
+  if time <= 0s { none } else { measure(@latest.bytes - @older.bytes, time.micros()) }
 }
 
 // A download that has outgrown its listed size is taken to be about to finish.
