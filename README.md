@@ -79,6 +79,8 @@ These hold for any stream, options and calls.
 - There's advice exactly when a download has run long enough to be judged, is predicted to stall, and has a size that's predicted to finish sooner. `abandon_if_slow` follows that advice, and otherwise changes nothing.
 - The replacement is predicted to finish sooner, and the whole of it is smaller than what was left of the listed size. The advice's two times are those predictions, or the longest Duration if they're longer.
 - The replacement begins the best plan at the download's recent throughput, with `restart_delay` taken out of the buffer, and no other plan would stall less. If any size is predicted to arrive in time, so is the replacement. If none is, none would be quicker.
+- A report is kept whenever the download's age has doubled since the last one that was. Recent throughput is the bytes over the time since the last but one of those, or since the start. If no bytes had come by then, no time before the end of `restart_delay` counts.
+- A steady link that answers within `restart_delay` is never given a recent throughput that's under its real rate.
 
 **The forecast**
 - It's the last `history` downloads' bytes over their time, divided by 1 + e, rounded down, and at least 1. Until there are any, it's `first_guess`. Every download that ends goes into it, unless it took no time or finished with no bytes.
@@ -94,12 +96,11 @@ These hold for any stream, options and calls.
 ## Where the proofs stop
 - They're about predictions. A real link can be slower than its forecast, and a heavy stretch beyond the horizon can still stall.
 - A quality that you give `start_at` may stall.
-- A running download's recent throughput is proved to be its bytes over its time since some earlier point, which is no later than halfway through, or else is the end of `restart_delay`. Which of your reports that point is, is only tested.
 - The guards in `score` and `Outlook.predict`, which add up a plan's quality and its stall, are checked at run time. Overflowing those sums would take a plan that's larger than any memory.
 - Nothing is proved about how much time or memory a call takes, or about the demo.
 
 ## What's only tested
-- That a download's recent throughput forgets a fast start.
+- That with reports on a timer, a download's recent throughput covers its last half to three quarters, and so forgets a fast start.
 - That on a steady link that answers within `restart_delay`, an abandoned download really was late, and its replacement really is sooner.
 - The options' defaults, and which failure a refused call gives.
 - That the proofs' arithmetic for stalls and ranking agrees with a model that plays plans out second by second.

@@ -229,7 +229,9 @@ pub fn Chooser.report(edit self, bytes: Int, elapsed: Duration) fails Misuse {
     @download is some(running)
       and running.latest.bytes == bytes
       and running.latest.elapsed == elapsed
-      and running.request == (old @download)?.request
+      and old @download is some(before)
+      and running.request == before.request
+      and running.follows(before)
   }
 
   claim if fails { identical(self, old self) }

@@ -1,7 +1,7 @@
 // The download that's running, and how fast it has been going lately.
 
 import ./stream { Quality }
-import ./throughput { ByteCount, Span, Throughput, measure, rate_of }
+import ./throughput { ByteCount, Span, Throughput, measure, micros_per_second, rate_of }
 
 // What to fetch: a chunk's position in the stream, the quality, and the size that was listed for
 // it.
@@ -22,6 +22,7 @@ pub type Download {
   claim @older.bytes <= @newer.bytes <= @latest.bytes
   claim @older.elapsed <= @newer.elapsed <= @latest.elapsed
   claim 2 * @older.elapsed.micros() <= @newer.elapsed.micros()
+  claim @latest == @newer or @latest.elapsed.micros() < 2 * @newer.elapsed.micros()
 
 pub fn Download.new(request: Request) -> Download {
   claim result.request == request and result.latest.bytes == 0 and result.latest.elapsed == 0s
@@ -35,8 +36,7 @@ pub fn Download.report(edit self, bytes: ByteCount, elapsed: Span) {
   claim @request == old @request and @latest.bytes == bytes and @latest.elapsed == elapsed
 
   // Throughput is only ever measured from the start, or from something that was reported.
-  claim @older == old @older or @older == old @newer
-  claim @newer == old @newer or @newer == @latest
+  claim @follows(old self)
 
   @latest = Progress { bytes, elapsed }
   if elapsed - @newer.elapsed >= @newer.elapsed { (@older, @newer) = (@newer, @latest) }
@@ -62,3 +62,27 @@ pub fn Download.recent_throughput(self, delay: Span) -> Throughput? {
 
 // A download that has outgrown its listed size is taken to be about to finish.
 pub fn Download.bytes_left(self) -> ByteCount { max(@request.size - @latest.bytes, 0) }
+
+// Whether the two earlier reports are those of `before`, or have both moved up by one.
+pub spec fn Download.follows(self, before: Download) -> Bool {
+  (@older == before.older and @newer == before.newer)
+    or (@older == before.newer and @newer == @latest)
+}
+
+// Whether these totals are from a link that's silent for `wait`, and then runs at `rate`.
+spec fn Progress.is_from_link(self, wait: Span, rate: Throughput) -> Bool {
+  @bytes * micros_per_second == rate * max(@elapsed.micros() - wait.micros(), 0)
+}
+
+// A steady link that answers within the delay is never taken to be slower than it is.
+pub proof fn waiting_is_not_slowness(
+  download: Download,
+  delay: Span,
+  wait: Span,
+  rate: Throughput,
+) {
+  require wait <= delay
+  require download.older.is_from_link(wait, rate), download.latest.is_from_link(wait, rate)
+
+  claim if download.recent_throughput(delay) is some(measured) { measured >= rate }
+}
