@@ -44,6 +44,8 @@ demo/player.stet has the whole loop, with progress reports and abandoning. To wa
 | `throughput()` | The discounted forecast, in bytes per second. |
 | `buffered()`, `downloaded()`, `consumed()`, `is_downloaded()` | Where the stream stands. |
 
+A download that goes silent with no more left than the smallest size is never advised against, since no replacement would be sooner. So keep a timeout of your own, and `cancel` when it runs out.
+
 To seek, make a new Chooser from the chunks that are left.
 
 ## How it chooses
@@ -89,13 +91,15 @@ These hold for any stream, options and calls.
 **The buffer and the calls**
 - After any series of calls, buffered time is exactly the time of the chunks that have finished minus the time consumed, and is never negative. `wait` is how far that's over `max_buffer`.
 - Every request is for the first chunk that isn't downloaded, at a quality that it has. `start` returns none only when every chunk is downloaded.
-- A call is refused exactly when it's out of turn or out of range, and then changes nothing.
+- A call is refused exactly when it's out of turn or out of range, and then changes nothing. Once every chunk is downloaded, `start_at` returns none for any quality.
 - The options that you pass are the ones that all of these rules use, and no call changes them.
 - No call panics, unless it's in one of the two functions that are named below.
 
 ## Where the proofs stop
 - They're about predictions. A real link can be slower than its forecast, and a heavy stretch beyond the horizon can still stall.
 - A quality that you give `start_at` may stall.
+- A plan, even a replacement's, counts on no more than `max_buffer`, whatever is really buffered.
+- Building `Options` with a value that's outside its type, such as a `horizon` of 0 or a negative time, panics in your own code. Check one that comes from outside first.
 - The guards in `score` and `Outlook.predict`, which add up a plan's quality and its stall, are checked at run time. Overflowing those sums would take a plan that's larger than any memory.
 - Nothing is proved about how much time or memory a call takes, or about the demo.
 

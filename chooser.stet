@@ -115,8 +115,10 @@ pub fn Chooser.new(take chunks: List<Chunk>, options: Options = Options {}) -> C
       and options.reserve <= options.max_buffer
       and options.switch_cost < 100 * options.horizon)
 
-  // With either of these, quality would be stuck at its lowest however fast the link was.
+  // Plans would give up quality for a reserve that `wait` then tells the caller to drain.
   if options.reserve > options.max_buffer { fail Misuse.reserve_above_max_buffer }
+
+  // Quality would be stuck at its lowest however fast the link was.
   if options.switch_cost / 100 >= options.horizon { fail Misuse.switch_costs_too_much }
 
   forecast = Forecast(options.first_guess, options.history)
