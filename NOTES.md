@@ -1,7 +1,21 @@
 # Notes
 
 ## Open questions
-None.
+The spec is silent on these, so each is as it was built.
+1. Should one very fast download be able to crush the forecast? If a cache gives the first 200 kB
+   in 1 ms, a steady 500 kB/s link is then forecast at under 3 kB/s for five chunks, which get the
+   lowest quality. The alternative is to cap each download's error, which also discounts a real
+   collapse less.
+2. Should the reserve hold all through a plan? It applies at the end, which each new plan puts off.
+   With the demo's sizes and the defaults, a steady 540 kB/s link runs the buffer down to 0.2s. The
+   alternative keeps more in the buffer, and switches more.
+3. Should a plan count on what's buffered above `max_buffer`? With 40s buffered, a replacement that
+   takes 35s is passed over for a lower one. With 60s buffered and a chunk that takes at least 40s,
+   `wait` says 30s, and obeying it stalls for 10s. The alternative is to use the whole buffer, and
+   to shorten `wait` when that avoids a stall, so that `max_buffer` no longer limits memory.
+4. Should a download that's past its listed size ever be abandoned? It's taken to be about to
+   finish, even after an hour of silence. The alternative is to guess at what's left, or to let the
+   caller correct the size.
 
 ## Rules that must always hold
 1. I'm never given a plan that's predicted to stall when another plan would avoid stalling. That
@@ -40,5 +54,7 @@ None.
   bytes, doesn't.
 - Throughput is never taken to be under a byte a second. A predicted time that's too long for a
   Duration is shown as the longest one.
+- A download that has had no bytes is never abandoned until `restart_delay` has passed, even if
+  `grace` is shorter. The forecast does count that wait, since each new download will have one.
 - A download that `start_at` began can be advised against like any other. Starting before `wait` is
   over is allowed, but a plan never counts on more than `max_buffer` to cover a download.
