@@ -65,6 +65,39 @@ test "errors lower the forecast, though the plan for a lower forecast may start 
   expect erratic.plan() == Plan { qualities: [1, 1, 1, 1, 1], stall: 0s }
 }
 
+// Forty chunks of four seconds, from 37.5 to 550 kB a second.
+fn film() -> List<Chunk> {
+  List.filled(40, Chunk { duration: 4s, sizes: [150_000, 375_000, 600_000, 1_200_000, 2_200_000] })
+}
+
+// Has finished downloads of the film with these totals.
+fn after(downloads: [(Int, Duration)], options: Options = Options {}) -> Chooser {
+  var chooser = Chooser(film(), options)
+  for (bytes, elapsed) in downloads {
+    _ = chooser.start()
+    chooser.finish(bytes, elapsed)
+  }
+
+  chooser
+}
+
+test "a cached first chunk doesn't crush the forecast" {
+  var chooser = Chooser(film())
+  expect chooser.start()?.quality == 0
+  chooser.finish(150_000, 1ms)
+  expect chooser.throughput() == 150_000_000
+  expect chooser.start()?.quality == 4
+  chooser.consume(4s)
+  chooser.finish(2_200_000, 4.4s)
+  expect chooser.throughput() == 500_000
+  expect chooser.plan() == Plan { qualities: [3, 3, 3, 3, 3], stall: 0s }
+}
+
+test "a run of cached chunks in mid-stream doesn't crush the forecast" {
+  times = [4.4s, 4.4s, 4.4s, 1ms, 1ms, 1ms, 1ms, 1ms, 4.4s]
+  expect after(times.map(elapsed => (2_200_000, elapsed))).throughput() == 500_000
+}
+
 test "a full buffer is waited on" {
   var chooser = Chooser(video(9), Options { max_buffer: 3s, reserve: 1s })
   _ = chooser.fetch(2_000_000)
