@@ -157,6 +157,7 @@ pub fn Chooser.wait(self) -> Duration {
 // The discounted forecast that plans are made with, in bytes per second.
 pub fn Chooser.throughput(self) -> Throughput {
   claim result == @forecast.discounted() and result <= @forecast.average()
+  claim not @forecast.is_under_every_download(result)
   claim if @forecast.is_unused() { result == @options.first_guess }
 
   @forecast.discounted()

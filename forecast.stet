@@ -33,7 +33,7 @@ pub fn Forecast.expected(self) -> Throughput {
 // The expected throughput divided by 1 + e, where e is the recent errors as a share of the bytes
 // that really arrived. So a forecast that has been out by 25% is cut to 80%.
 pub fn Forecast.discounted(self) -> Throughput {
-  claim result <= @average()
+  claim result <= @average() and not @is_under_every_download(result)
   claim if @samples.all(sample => sample.error == 0) { result == @average() }
 
   // It's rounded down, but never to 0.
@@ -77,6 +77,12 @@ pub spec fn Forecast.has_settings(self, first_guess: Throughput, history: Histor
 pub spec fn Forecast.average(self) -> Int {
   if @samples.size == 0 { return @first_guess }
   rate_of(@samples.sum(sample => sample.bytes), @samples.sum(sample => sample.elapsed.micros()))
+}
+
+// Whether downloads are remembered, and even the slowest of them was faster than this.
+pub spec fn Forecast.is_under_every_download(self, rate: Int) -> Bool {
+  not @is_unused()
+    and every sample in @samples { rate < rate_of(sample.bytes, sample.elapsed.micros()) }
 }
 
 // Whether this is `before` with one more download, and no more than `history` in all.
