@@ -2,18 +2,14 @@
 
 ## Open questions
 The spec is silent on these, so each is as it was built.
-1. Should one very fast download be able to crush the forecast? If a cache gives the first 200 kB
-   in 1 ms, a steady 500 kB/s link is then forecast at under 3 kB/s for five chunks, which get the
-   lowest quality. The alternative is to cap each download's error, which also discounts a real
-   collapse less.
-2. Should the reserve hold all through a plan? It applies at the end, which each new plan puts off.
+1. Should the reserve hold all through a plan? It applies at the end, which each new plan puts off.
    With the demo's sizes and the defaults, a steady 540 kB/s link runs the buffer down to 0.2s. The
    alternative keeps more in the buffer, and switches more.
-3. Should a plan count on what's buffered above `max_buffer`? With 40s buffered, a replacement that
+2. Should a plan count on what's buffered above `max_buffer`? With 40s buffered, a replacement that
    takes 35s is passed over for a lower one. With 60s buffered and a chunk that takes at least 40s,
    `wait` says 30s, and obeying it stalls for 10s. The alternative is to use the whole buffer, and
    to shorten `wait` when that avoids a stall, so that `max_buffer` no longer limits memory.
-4. Should a download that's past its listed size ever be abandoned? It's taken to be about to
+3. Should a download that's past its listed size ever be abandoned? It's taken to be about to
    finish, even after an hour of silence. The alternative is to guess at what's left, or to let the
    caller correct the size.
 
@@ -23,7 +19,8 @@ The spec is silent on these, so each is as it was built.
 2. My download is abandoned only for a smaller one that's predicted to finish sooner.
 3. My buffered time is always the time that I've downloaded minus the time that I've consumed, and
    is never negative.
-4. Past errors only ever lower my throughput forecast, and never raise it. This is about the
+4. Past errors never raise my throughput forecast: it's at most the average of the downloads that it
+   remembers, and larger errors for the same downloads never give a higher one. This is about the
    forecast, and not the next chunk's quality: a lower forecast may lead to a plan that starts
    higher.
 5. I'm asked for every chunk, in order, at a quality that exists.
@@ -35,6 +32,7 @@ The spec is silent on these, so each is as it was built.
    smallest size, unless I name a quality.
 9. Part of a chunk doesn't count as downloaded. A chunk's time is buffered when I say that its
    download has finished.
+10. My forecast is never lower than the slowest download that it remembers.
 
 ## Other rules that a user would notice
 - Predictions take playback to run in real time, and to resume as soon as a late chunk arrives. A

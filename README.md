@@ -51,6 +51,10 @@ To seek, make a new Chooser from the chunks that are left.
 ## How it chooses
 The forecast is the last few downloads' bytes over their time. It's divided by 1 + e, where e is its recent errors as a share of the bytes that arrived.
 
+Errors never take the forecast below the slowest of those downloads. For that limit, a download's throughput is its bytes over its whole time, in bytes a second, rounded down, and at least 1. Canceled and abandoned downloads count, so one that was silent sets the limit at 1. One that has been forgotten sets none, and nor does `first_guess`.
+
+The chooser can't tell a cache from a fast link, so the forecast straight after a cached chunk may be too high. If you know that a chunk was cached, finish it with no elapsed time, as in `finish(bytes, 0s)`, which keeps it out of the forecast. Don't `report` any time for it first, since a download's totals can't go down.
+
 It examines each plan that switches quality at most once, and the plan that takes every chunk at its smallest. The least stall wins, then the smallest first chunk if nothing is buffered, then the nearest to keeping the reserve, and then the most quality less the cost of switching. Every step of quality counts the same, weighted by the chunk's duration. The work grows as (qualities × horizon)². With 10 qualities, a choice took about 35 µs, and with 100 and a horizon of 50, about 0.3 s.
 
 A download is judged once it has had its grace, and has run for as long as what's left in the buffer. If its own recent throughput says that it will stall, the chooser plans again at that throughput, and advises the new choice if that would finish sooner. That throughput leaves out the wait for the first byte, which is taken to be `restart_delay`.
@@ -85,7 +89,8 @@ These hold for any stream, options and calls.
 - A steady link that answers within `restart_delay` is never given a recent throughput that's under its real rate.
 
 **The forecast**
-- It's the last `history` downloads' bytes over their time, divided by 1 + e, rounded down, and at least 1. Until there are any, it's `first_guess`. Every download that ends goes into it, unless it took no time or finished with no bytes.
+- It's the last `history` downloads' bytes over their time, divided by 1 + e, and rounded down, or the throughput of the slowest of them if that's higher. Until there are any, it's `first_guess`. Every download that ends goes into it, unless it took no time or finished with no bytes.
+- It's never lower than the slowest download that it remembers.
 - Errors never raise it: it's at most that average, it's the average if there were no errors, and larger errors for the same downloads never give a higher one. That's about the forecast, and not the next chunk's quality. A lower forecast may lead to a plan that starts higher, as [1, 1, 1, 1, 1] does against [0, 0, 2, 2, 2].
 
 **The buffer and the calls**

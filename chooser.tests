@@ -33,7 +33,9 @@ test "a stream begins with its smallest size, even if larger ones round to the s
 }
 
 test "the same link gets a lower quality after the forecast has been wrong" {
-  var steady = Chooser(video(3)), erratic = Chooser(video(3))
+  // At the default cost, a switch for just the last chunk would never pay.
+  options = Options { switch_cost: 0 }
+  var steady = Chooser(video(3), options), erratic = Chooser(video(3), options)
   for elapsed in [500ms, 500ms] {
     _ = steady.start_at(0)
     steady.finish(200_000, elapsed)
@@ -44,8 +46,11 @@ test "the same link gets a lower quality after the forecast has been wrong" {
     erratic.finish(200_000, elapsed)
   }
 
-  expect steady.throughput() == 400_000 and erratic.throughput() == 80_000
-  expect steady.plan()?.stall == 0s and erratic.plan() == Plan { qualities: [0], stall: 0s }
+  steady.consume(2s)
+  erratic.consume(2s)
+  expect steady.throughput() == 400_000 and erratic.throughput() == 222_222
+  expect steady.plan() == Plan { qualities: [2], stall: 0s }
+  expect erratic.plan() == Plan { qualities: [1], stall: 0s }
 }
 
 test "errors lower the forecast, though the plan for a lower forecast may start higher" {
@@ -60,7 +65,7 @@ test "errors lower the forecast, though the plan for a lower forecast may start 
 
   steady.consume(4s)
   erratic.consume(4s)
-  expect steady.throughput() == 150_000 and erratic.throughput() == 135_000
+  expect steady.throughput() == 150_000 and erratic.throughput() == 136_363
   expect steady.plan() == Plan { qualities: [0, 0, 2, 2, 2], stall: 0s }
   expect erratic.plan() == Plan { qualities: [1, 1, 1, 1, 1], stall: 0s }
 }
@@ -96,6 +101,42 @@ test "a cached first chunk doesn't crush the forecast" {
 test "a run of cached chunks in mid-stream doesn't crush the forecast" {
   times = [4.4s, 4.4s, 4.4s, 1ms, 1ms, 1ms, 1ms, 1ms, 4.4s]
   expect after(times.map(elapsed => (2_200_000, elapsed))).throughput() == 500_000
+}
+
+test "a cached chunk can be kept out of the forecast, unless time has been reported for it" {
+  var chooser = after([(500_000, 1s), (2_200_000, 0s)])
+  expect chooser.throughput() == 500_000 and chooser.buffered() == 8s
+
+  _ = chooser.start()
+  chooser.report(2_200_000, 1ms)
+  expect chooser.finish(2_200_000, 0s) fails :progress_went_back
+}
+
+test "a forecast that's above the slowest download keeps its whole discount" {
+  fast = (1_000_000, 1s)
+  expect after([fast, fast, fast, (500_000, 1s)]).throughput() == 765_625
+}
+
+test "a link that collapses is forecast at its slowest download" {
+  expect after([(1_000_000, 1s), (500_000, 10s)]).throughput() == 50_000
+}
+
+test "a canceled or abandoned download can be the slowest, and a silent one leaves no limit" {
+  (first_took, bytes, elapsed, forecast) = each((1ms, 200_000, 3s, 66_666), (1s, 0, 4s, 40_000))
+  var chooser = after([(1_000_000, first_took)])
+  _ = chooser.start()
+  chooser.consume(elapsed)
+  chooser.report(bytes, elapsed)
+
+  var canceled = copy chooser
+  canceled.cancel()
+  expect canceled.throughput() == forecast
+  expect chooser.abandon_if_slow() is not none and chooser.throughput() == forecast
+}
+
+test "a download that has been forgotten isn't the slowest" {
+  downloads = [(10_000, 1s), (1_000_000, 1s), (1_000_000, 1s), (500_000, 10s)]
+  expect after(downloads, Options { history: 2 }).throughput() == 50_000
 }
 
 test "a full buffer is waited on" {
@@ -189,9 +230,9 @@ test "the forecast starts at first_guess, and remembers `history` downloads" {
   var chooser = Chooser(video(20), Options { history, first_guess: 777 })
   expect chooser.throughput() == 777
 
-  // The slow download has to be forgotten, and then the errors that it caused.
+  // Once the slow download is forgotten, the errors that it caused can't lower the forecast.
   _ = chooser.fetch(100_000)
-  for _ in 0..2 * history {
+  for _ in 0..history {
     expect chooser.throughput() < 1_000_000
     _ = chooser.fetch(1_000_000)
   }

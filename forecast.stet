@@ -9,8 +9,10 @@ pub type History = Int where 1 <= it <= 65_535
 const largest_error = i128(1) << 104
 
 // `error` is how far `bytes` was from what the forecast had expected in that time, either way.
-type Sample { bytes: ByteCount, elapsed: Duration, error: i128 }
+// `throughput` is kept so that a long history isn't divided out again for every forecast.
+type Sample { bytes: ByteCount, elapsed: Duration, throughput: Throughput, error: i128 }
   where elapsed > 0s, 0 <= error <= largest_error
+  claim @throughput == rate_of(@bytes, @elapsed.micros())
 
 pub type Forecast { first_guess: Throughput, history: History, samples: List<Sample> = [] }
   where samples.size <= history
@@ -32,15 +34,21 @@ pub fn Forecast.expected(self) -> Throughput {
 
 // The expected throughput divided by 1 + e, where e is the recent errors as a share of the bytes
 // that really arrived. So a forecast that has been out by 25% is cut to 80%.
+//
+// The cut stops at the slowest download. One very fast download, as from a cache, makes the errors
+// after it huge, and that's no sign that the link is slow.
 pub fn Forecast.discounted(self) -> Throughput {
   claim result <= @average() and not @is_under_every_download(result)
   claim if @samples.all(sample => sample.error == 0) { result == @average() }
 
-  // It's rounded down, but never to 0.
+  // It's rounded down.
   spec arrived = @samples.sum(sample => sample.bytes)
   spec padded = arrived + @samples.sum(sample => sample.error)
-  claim if padded > 0 { result == max((@average() * arrived).floor_div(padded), 1) }
+  claim if padded > 0 {
+    result == max((@average() * arrived).floor_div(padded), @slowest())
+  }
 
+  prove @slowest() <= @average()
   proof sum_bounds(@samples, sample => sample.error, 0, largest_error)
   error = @samples.sum(sample => sample.error)
   if error == 0 { return @expected() }
@@ -48,7 +56,18 @@ pub fn Forecast.discounted(self) -> Throughput {
   share = i128(@expected()).mul_div(bytes, bytes + error, :floor)
     else panic("a share of a throughput is no larger than it")
 
-  max(Int(share), 1)
+  max(Int(share), @slowest())
+}
+
+// The lowest throughput of the downloads that are remembered, or the first guess if there are none.
+fn Forecast.slowest(self) -> Throughput {
+  claim every sample in @samples { result <= sample.throughput }
+  claim @is_unused() or any sample in @samples { result == sample.throughput }
+  claim result <= @average()
+
+  slowest = @samples.min_by(sample => sample.throughput) else return @first_guess
+  proof together_no_slower(@samples, slowest.throughput)
+  slowest.throughput
 }
 
 pub fn Forecast.record(edit self, bytes: ByteCount, elapsed: Span) {
@@ -60,7 +79,7 @@ pub fn Forecast.record(edit self, bytes: ByteCount, elapsed: Span) {
   // The first guess wasn't a forecast, so it isn't held against the ones that follow.
   error = if @samples.is_empty() { 0 } else { (bytes_in(elapsed, @expected()) - bytes).abs() }
   if @samples.size == @history { _ = @samples.remove(0) }
-  @samples.push(Sample { bytes, elapsed, error })
+  @samples.push(Sample { bytes, elapsed, throughput: measure(bytes, elapsed.micros()), error })
 }
 
 fn Forecast.total_bytes(self) -> i128 { @samples.sum(sample => i128(sample.bytes)) }
@@ -98,6 +117,18 @@ pub spec fn Forecast.has_recorded(self, before: Forecast, bytes: Int, elapsed: D
     and newest.error == if before.is_unused() { 0 } else { max(foreseen - bytes, bytes - foreseen) }
 }
 
+// Downloads that each reach a rate reach it together, so the slowest is never above the average.
+proof fn together_no_slower(samples: [Sample], rate: Throughput) {
+  require samples.size > 0, every sample in samples { rate <= sample.throughput }
+
+  spec bytes = samples.sum(sample => sample.bytes)
+  spec micros = samples.sum(sample => sample.elapsed.micros())
+  claim rate == 1 or rate * micros <= bytes * micros_per_second
+  claim rate <= rate_of(bytes, micros)
+
+  if samples.size > 1 { together_no_slower(samples[..samples.size - 1], rate) }
+}
+
 // For the same downloads, larger errors never give a higher forecast.
 pub proof fn errors_only_lower_it(calm: Forecast, erratic: Forecast) {
   require calm.first_guess == erratic.first_guess, calm.samples.size == erratic.samples.size
@@ -108,4 +139,6 @@ pub proof fn errors_only_lower_it(calm: Forecast, erratic: Forecast) {
   }
 
   claim erratic.discounted() <= calm.discounted()
+
+  prove erratic.slowest() == calm.slowest()
 }

@@ -15,9 +15,15 @@ test "a steady link isn't discounted" {
 }
 
 test "a link that slows down is discounted by the shortfall" {
-  // 2,000 bytes were expected in the second download's time, so the error is 1,000 in 2,000.
+  // 2,000 bytes were expected in the second download's time, so the error is 1,000 in 4,000.
+  forecast = after([(3_000, 3s), (1_000, 2s)])
+  expect forecast.expected() == 800 and forecast.discounted() == 640
+}
+
+test "the discount stops at the slowest download" {
+  // An error of 1,000 in 2,000 would take it to 444.
   forecast = after([(1_000, 1s), (1_000, 2s)])
-  expect forecast.expected() == 666 and forecast.discounted() == 444
+  expect forecast.expected() == 666 and forecast.discounted() == 500
 }
 
 test "a link that speeds up is discounted too, since it's as hard to predict" {
@@ -26,11 +32,12 @@ test "a link that speeds up is discounted too, since it's as hard to predict" {
 }
 
 test "old downloads and their errors are forgotten" {
-  var forecast = after([(9_000, 1s), (1_000, 1s), (1_000, 1s), (1_000, 1s)], history: 2)
-  expect forecast.expected() == 1_000 and forecast.discounted() < 1_000
-  forecast.record(1_000, 1s)
-  forecast.record(1_000, 1s)
-  expect forecast.discounted() == 1_000
+  var forecast = after([(9_000, 1s), (1_000, 1s), (3_000, 1s), (1_000, 1s)], history: 2)
+  expect forecast.expected() == 2_000 and forecast.discounted() == 1_142
+
+  // That leaves just the errors of a link that swings by 1,000 either side of its average.
+  forecast.record(3_000, 1s)
+  expect forecast.expected() == 2_000 and forecast.discounted() == 1_333
 }
 
 test "a tiny download that's all latency costs little" {
