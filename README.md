@@ -44,7 +44,11 @@ demo/player.stet has the whole loop, with progress reports and abandoning. To wa
 | `throughput()` | The discounted forecast, in bytes per second. |
 | `buffered()`, `downloaded()`, `consumed()`, `is_downloaded()` | Where the stream stands. |
 
-A download that goes silent with no more left than the smallest size is never advised against, since no replacement would be sooner. So keep a timeout of your own, and `cancel` when it runs out.
+A download that goes silent with no more left than the smallest size is never advised against, since no replacement would be sooner. A download that's past its listed size is never abandoned either, however long it's silent, since what's left of it would be a guess. So keep a timeout of your own, and `cancel` when it runs out.
+
+`max_buffer` is your limit on memory, so no plan counts on more, and `wait` is never shortened. Obeying `wait` can therefore lead to a stall: with 60s buffered and a chunk that takes at least 40s to fetch, `wait` says 30s, and playback then stalls for 10s. `plan` shows that stall beforehand, and you may call `start` early.
+
+The reserve applies only at a plan's end, since holding it all the way costs many more switches. Each new plan puts that end off, so even on a steady link the buffer can run far below the reserve, almost to nothing.
 
 To seek, make a new Chooser from the chunks that are left.
 
@@ -65,7 +69,7 @@ Pass options as in `Chooser(chunks, Options { reserve: 2s, max_buffer: 5s })`. T
 |-|-|-|
 | `horizon` | 5 | How many chunks a plan covers. |
 | `history` | 5 | How many downloads the forecast remembers, up to 65,535. |
-| `reserve` | 10s | What a plan should leave in the buffer. It can't be more than `max_buffer`. |
+| `reserve` | 10s | What a plan should leave in the buffer at its end. It can't be more than `max_buffer`. |
 | `max_buffer` | 30s | The level that you let the buffer drain to before you start a download. |
 | `switch_cost` | 100 | What a switch of one step costs, as a percentage of what that step gains for one chunk. It has to be under 100 × `horizon`. |
 | `first_guess` | 125,000 | The bytes per second to assume until some have been measured. |

@@ -147,6 +147,18 @@ test "a full buffer is waited on" {
   expect chooser.buffered() == 3.6s and chooser.wait() == 600ms
 }
 
+test "wait isn't shortened to avoid a stall, but the plan shows it, and the caller may start early" {
+  var chooser = Chooser([
+    Chunk { duration: 60s, sizes: [100_000, 200_000] },
+    Chunk { duration: 4s, sizes: [4_000_000, 8_000_000] },
+  ])
+
+  _ = chooser.start()
+  chooser.finish(100_000, 1s)
+  expect chooser.wait() == 30s and chooser.plan() == Plan { qualities: [0], stall: 10s }
+  expect chooser.start() == Request { chunk: 1, quality: 0, size: 4_000_000 }
+}
+
 test "a canceled download is asked for again, and slows the forecast" {
   var chooser = Chooser(video(4))
   _ = chooser.fetch(1_000_000)

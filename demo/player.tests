@@ -22,6 +22,14 @@ test "a steady link is well used, without a stall or an abandoned download" {
   expect arrivals.sum(arrival => arrival.request.size) >= rate * 240 * 80 / 100
 }
 
+test "even on a steady link, the buffer can run far below the reserve" {
+  arrivals = play(video(), steady(540_000))
+
+  // These are the levels just before each chunk arrives. They climb to 9.8s, and then drain.
+  levels = arrivals[1..].map(arrival => arrival.buffered - 4s)
+  expect levels.min() == 400ms and stall_ms(arrivals) == 0
+}
+
 test "a fast link reaches the best quality at once, and stays there" {
   arrivals = play(video(), steady(5_000_000))
   expect arrivals[2..].all(arrival => arrival.request.quality == 4)
