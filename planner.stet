@@ -56,6 +56,8 @@ pub fn best_plan(outlook: Outlook, goals: Goals) -> List<Quality> {
     }
 
     invariant is_leading(outlook, goals, least, best, best_outcome)
+
+    // The plans that start lower than `first` have all been examined, and the best of them leads.
     invariant best == least or best[0] < first
     invariant wins_up_to(outlook, goals, least, best, first, 0, 0)
 
