@@ -7,13 +7,14 @@ None.
 1. I'm never given a plan that's predicted to stall when another plan would avoid stalling. That
    goes for the plan behind a replacement too.
 2. My download is abandoned only for a smaller one that's predicted to finish sooner.
-3. My buffered time is always the time that I've downloaded minus the time that I've consumed, and
-   is never negative.
+3. Whatever seeks I make, my buffered time is the time downloaded minus the time consumed, and is
+   never negative. Those are places in the stream: where my buffer ends, and where playback stands.
 4. Past errors never raise my throughput forecast: it's at most the average of the downloads that it
    remembers, and larger errors for the same downloads never give a higher one. This is about the
    forecast, and not the next chunk's quality: a lower forecast may lead to a plan that starts
    higher.
-5. I'm asked for every chunk, in order, at a quality that exists.
+5. I'm asked for every chunk, in order, at a quality that exists. After a jump, that starts again
+   from the first chunk that begins at the target or ends after it.
 6. A call that's refused changes nothing.
 7. My plan is chosen from those that change quality at most once, and the one that takes each chunk
    at its smallest. These are the spec's "short sequences of choices", since all of them would be
@@ -21,8 +22,11 @@ None.
 8. My wait for the first chunk counts as a stall, so my stream always begins with its first chunk's
    smallest size, unless I name a quality.
 9. Part of a chunk doesn't count as downloaded. A chunk's time is buffered when I say that its
-   download has finished.
+   download has finished. If I jumped into it, that's only its time from the target on.
 10. My forecast is never lower than the slowest download that it remembers.
+11. After any seek, what's buffered and the chunks that I'm then asked for cover the stream from the
+    target to its end, in order, with no gap and no time counted twice.
+12. A seek never changes my forecast.
 
 ## Other rules that a user would notice
 - Predictions take playback to run in real time, and to resume as soon as a late chunk arrives. A
@@ -38,9 +42,13 @@ None.
 - A forecast that was too low counts as an error, just as one that was too high does. `first_guess`
   counts as neither.
 - Canceled and abandoned downloads go into the forecast. One that took no time, or finished with no
-  bytes, doesn't.
+  bytes, doesn't, and nor does one that a jump dropped.
 - Throughput is never taken to be under a byte a second. A predicted time that's too long for a
   Duration is shown as the longest one.
 - A download that has had no bytes is never abandoned until `restart_delay` has passed, even if
   `grace` is shorter. The forecast does count that wait, since each new download will have one.
 - A download that `start_at` began can be advised against like any other.
+- Playback has stood at a seek's target, even if I play nothing there. So a seek forward within my
+  buffer lets go of all that's more than `keep_behind` before it.
+- After a jump to the stream's very end, I'm still asked for any chunks of no duration that are
+  there. A seek that isn't a jump never asks for one again.
