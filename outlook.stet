@@ -11,6 +11,9 @@ pub data Outlook {
 
   // A download doesn't start until the buffer has drained to this.
   max_buffer: Span,
+
+  // How much of the first chunk a jump has passed over. It's fetched, but never buffered.
+  skipped: Span = 0s,
 }
 
 // Both are in microseconds: the total time with an empty buffer, and what's buffered at the end.
@@ -28,10 +31,17 @@ pub fn Outlook.predict(self, qualities: [Quality]) -> Prediction {
     chunk = @chunks[at]
     left = min(buffered, @max_buffer.micros()) - transfer_micros(chunk.sizes[quality], @throughput)
     stall += max(-left, 0)
-    buffered = max(left, 0) + chunk.duration.micros()
+    buffered = max(left, 0) + @micros_gained(at)
   }
 
   Prediction { stall, buffered }
+}
+
+// How much the chunk at this position adds to the buffer.
+pub fn Outlook.micros_gained(self, at: Size) -> Int {
+  require at < @chunks.size
+
+  @chunks[at].duration.micros() - if at == 0 { @skipped.micros() } else { 0 }
 }
 
 // Returns each chunk's smallest quality, or the best of those that tie.
@@ -93,6 +103,12 @@ pub spec fn Outlook.is_the_smallest(self, qualities: [Quality]) -> Bool {
   }
 }
 
+// The duration that plans take a chunk to have.
+pub spec fn Outlook.duration_of(self, at: Int) -> Int {
+  chunk = @chunks.get(at) else return 0
+  if at == 0 { chunk.duration.micros() - @skipped.micros() } else { chunk.duration.micros() }
+}
+
 // What's in the buffer just before the last of these chunks arrives. If it's negative, the buffer
 // has been empty for that long.
 pub spec fn Outlook.slack_of(self, qualities: [Quality], level_before: Int) -> Int {
@@ -103,9 +119,9 @@ pub spec fn Outlook.slack_of(self, qualities: [Quality], level_before: Int) -> I
 }
 
 pub spec fn Outlook.level_after(self, qualities: [Quality]) -> Int {
-  chunk = @chunks.get(qualities.size - 1) else return @buffered.micros()
+  if not (1 <= qualities.size <= @chunks.size) { return @buffered.micros() }
   level_before = @level_after(qualities[..qualities.size - 1])
-  max(@slack_of(qualities, level_before), 0) + chunk.duration.micros()
+  max(@slack_of(qualities, level_before), 0) + @duration_of(qualities.size - 1)
 }
 
 pub spec fn Outlook.stall_of(self, qualities: [Quality]) -> Int {

@@ -20,6 +20,11 @@ test "a full buffer can't save up for a large chunk" {
   expect predicted([0, 0, 2], 3s, max_buffer: 4s) == (1s, 2s)
 }
 
+test "a chunk that's partly skipped takes as long to fetch, and buffers less" {
+  outlook = Outlook { chunks, throughput: 1_000, buffered: 0s, max_buffer: 1h, skipped: 1.5s }
+  expect outlook.predict([0, 0, 0]) == Prediction { stall: 1_500_000, buffered: 3_000_000 }
+}
+
 test "the smallest plan goes by size, and takes the better quality in a tie" {
   uneven =
     [[1, 2, 3], [5, 4, 6], [7, 7, 7]].map(sizes => Chunk { duration: 1s, sizes: copy sizes[..] })

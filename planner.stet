@@ -1,7 +1,7 @@
 // Compares plans for the next few chunks, and picks the best.
 
 import ./outlook { Outlook, smallest_is_safest }
-import ./stream { Quality, total_micros }
+import ./stream { Quality }
 import ./throughput { Span }
 
 pub data Goals {
@@ -122,10 +122,10 @@ pub fn score(outlook: Outlook, goals: Goals, plan: [Quality]) -> i128 {
   var detail: i128 = 0, length: i128 = 0, steps: i128 = 0, previous = goals.previous
   for at, quality in plan {
     invariant detail == detail_of(outlook, plan[..at]) and steps == steps_of(goals, plan[..at])
-    invariant length == total_micros(outlook.chunks[..at])
+    invariant length == length_of(outlook, plan[..at])
     invariant previous == if at == 0 { goals.previous } else { plan[at - 1] }
 
-    micros = outlook.chunks[at].duration.micros()
+    micros = outlook.micros_gained(at)
     detail += i128(quality) * micros
     length += micros
     if previous is some(before) { steps += (quality - before).abs() }
@@ -194,14 +194,19 @@ spec fn rank_of(outlook: Outlook, goals: Goals, plan: [Quality]) -> (Int, Int, I
 
 spec fn score_of(outlook: Outlook, goals: Goals, plan: [Quality]) -> Int {
   detail_of(outlook, plan) * 100 * plan.size
-    - steps_of(goals, plan) * goals.switch_cost * total_micros(outlook.chunks)
+    - steps_of(goals, plan) * goals.switch_cost * length_of(outlook, plan)
+}
+
+// The total duration of a plan's chunks.
+spec fn length_of(outlook: Outlook, plan: [Quality]) -> Int {
+  if plan.size == 0 { return 0 }
+  length_of(outlook, plan[..plan.size - 1]) + outlook.duration_of(plan.size - 1)
 }
 
 // Each chunk's quality times its duration.
 spec fn detail_of(outlook: Outlook, plan: [Quality]) -> Int {
   quality = plan.last() else return 0
-  chunk = outlook.chunks.get(plan.size - 1) else return 0
-  detail_of(outlook, plan[..plan.size - 1]) + quality * chunk.duration.micros()
+  detail_of(outlook, plan[..plan.size - 1]) + quality * outlook.duration_of(plan.size - 1)
 }
 
 // How many steps the quality moves, up or down, from the chunk before the plan to its last.

@@ -72,6 +72,13 @@ data SmallChunk { seconds: Small, sizes: [Small; 3] }
 data World { chunks: List<SmallChunk>, buffered: Small, max_buffer: Small, reserve: Small }
   where 1 <= chunks.size <= 4
 
+fn World.listed(self) -> List<Chunk> {
+  @chunks.map(chunk => Chunk {
+    duration: chunk.seconds * 1s,
+    sizes: chunk.sizes.map(size => Int(size)),
+  })
+}
+
 // Lower is better.
 fn World.rank(self, plan: [Quality], previous: Quality?, switch_cost: u8) -> (Int, Int, Int) {
   var buffered: Int = @buffered, stall = 0, detail = 0
@@ -93,11 +100,7 @@ fn World.rank(self, plan: [Quality], previous: Quality?, switch_cost: u8) -> (In
 
 test "no plan stalls less, and none with one switch is better" (world: World, switch_cost: u8) {
   previous: Quality? = each(none, 0, 2)
-  chunks = world.chunks.map(chunk => Chunk {
-    duration: chunk.seconds * 1s,
-    sizes: chunk.sizes.map(size => Int(size)),
-  })
-
+  chunks = world.listed()
   buffered = world.buffered * 1s
   outlook = Outlook { chunks, throughput: 1, buffered, max_buffer: world.max_buffer * 1s }
   chosen = best_plan(outlook, Goals { reserve: world.reserve * 1s, previous, switch_cost })
@@ -113,4 +116,24 @@ test "no plan stalls less, and none with one switch is better" (world: World, sw
     runs.dedup()
     if runs.size <= 2 { expect chosen_rank <= rank }
   }
+}
+
+test "a chunk that's partly skipped is planned like a shorter one" (
+  world: World,
+  seconds_skipped: Small,
+  switch_cost: u8,
+) {
+  chunks = world.listed()
+  buffered = world.buffered * 1s
+  shorter = Outlook { chunks, throughput: 1, buffered, max_buffer: world.max_buffer * 1s }
+
+  var whole = world.listed()
+  whole[0].duration += seconds_skipped * 1s
+  partial = Outlook { ..shorter, chunks: whole, skipped: seconds_skipped * 1s }
+
+  goals = Goals { reserve: world.reserve * 1s, previous: each(none, 0, 2), switch_cost }
+  plan = best_plan(shorter, goals)
+  expect best_plan(partial, goals) == plan
+  expect partial.predict(plan) == shorter.predict(plan)
+  expect score(partial, goals, plan) == score(shorter, goals, plan)
 }
