@@ -1,7 +1,7 @@
 // Picks the quality of each chunk of a stream, from measured throughput and the buffer's level.
 //
 // It does no fetching and reads no clock. The caller downloads one chunk at a time, in order, and
-// reports what arrives and what's consumed.
+// reports what arrives, what's consumed and where it seeks to.
 
 pub module
 
@@ -18,6 +18,7 @@ pub type Chunk = stream.Chunk
 pub type Quality = stream.Quality
 pub type BadChunk = stream.BadChunk
 pub type NotBuffered = stream.NotBuffered
+pub type OutsideStream = stream.OutsideStream
 pub type Request = download.Request
 pub type Span = throughput.Span
 pub type Throughput = throughput.Throughput
@@ -58,6 +59,10 @@ pub data Plan { qualities: List<Quality>, stall: Duration }
 // until the running one would.
 pub data Advice { replacement: Request, finishes_in: Duration, instead_of: Duration }
 
+// What a seek did. After a jump, throw away all that you hold. If it dropped your download, stop
+// that too. Only a jump can drop one.
+pub data Seek { jumped: Bool, dropped_download: Bool }
+
 pub type Misuse =
   | reserve_above_max_buffer
   | switch_costs_too_much
@@ -94,7 +99,6 @@ pub type Chooser {
 
   // Switches are never counted from a chunk that wasn't played.
   claim every method except [finish] { @previous == old @previous }
-  claim (@previous is none) == (@stream.next == 0)
 
   // Only the end of a download changes the forecast.
   claim every method except [finish, cancel, abandon_if_slow] {
@@ -108,7 +112,8 @@ pub fn Chooser.new(take chunks: List<Chunk>, options: Options = Options {}) -> C
     result.stream.chunks == old chunks and result.stream.next == 0
   }
 
-  claim if succeeds { result.consumed() == 0s and result.download is none }
+  claim if succeeds { result.consumed() == 0s and result.downloaded() == 0s }
+  claim if succeeds { result.download is none and result.previous is none }
   claim if succeeds { result.options == options and result.forecast.is_unused() }
   claim succeeds
     == (are_playable(old chunks)
@@ -125,13 +130,14 @@ pub fn Chooser.new(take chunks: List<Chunk>, options: Options = Options {}) -> C
   Chooser { options, stream: Stream(chunks), forecast }
 }
 
-// The total duration of the chunks that have finished downloading.
+// Where the buffer ends, as a time from the stream's start.
 pub fn Chooser.downloaded(self) -> Duration {
-  claim result.micros() == total_micros(@stream.chunks[..@stream.next])
+  claim result.micros() == total_micros(@stream.chunks[..@stream.next]) + @stream.skipped.micros()
 
   @stream.downloaded
 }
 
+// Where playback stands, as a time from the stream's start.
 pub fn Chooser.consumed(self) -> Duration { @stream.consumed }
 
 pub fn Chooser.buffered(self) -> Duration {
@@ -140,7 +146,7 @@ pub fn Chooser.buffered(self) -> Duration {
   @stream.buffered()
 }
 
-// Whether every chunk has finished downloading.
+// Whether no chunk is left to fetch. A jump back can change that.
 pub fn Chooser.is_downloaded(self) -> Bool {
   claim result == (@stream.next == @stream.chunks.size)
 
@@ -163,7 +169,7 @@ pub fn Chooser.throughput(self) -> Throughput {
   @forecast.discounted()
 }
 
-// Returns the plan that `start` would follow, or none if every chunk has been downloaded.
+// Returns the plan that `start` would follow, or none if no chunk is left to fetch.
 pub fn Chooser.plan(self) -> Plan? {
   claim (result is none) == @is_downloaded()
   claim if result is some(plan) { @is_safest(plan.qualities) }
@@ -179,7 +185,7 @@ pub fn Chooser.plan(self) -> Plan? {
 }
 
 // Begins the next chunk's download at the best quality, and returns what to fetch. Returns none if
-// every chunk has been downloaded.
+// no chunk is left to fetch.
 pub fn Chooser.start(edit self) -> Request? fails Misuse {
   claim fails == (old @download is not none)
   claim if fails { identical(self, old self) }
@@ -251,6 +257,10 @@ pub fn Chooser.finish(edit self, bytes: Int, elapsed: Duration) fails Misuse {
   claim succeeds == (old self).can_report(bytes, elapsed)
   claim if fails { identical(self, old self) } else { @stream.next == old @stream.next + 1 }
   claim @stream.chunks == old @stream.chunks and @consumed() == (old self).consumed()
+  claim if succeeds {
+    @downloaded().micros() == total_micros(@stream.chunks[..@stream.next])
+  }
+
   claim if succeeds {
     @download is none and @previous == (old @download)?.request.quality
   }
@@ -342,9 +352,20 @@ pub fn Chooser.consume(edit self, time: Duration) fails NotBuffered {
   claim succeeds == (0s <= time <= (old self).buffered())
   claim if fails { identical(self, old self) } else { @consumed() == (old self).consumed() + time }
   claim @stream.chunks == old @stream.chunks and @stream.next == old @stream.next
-  claim identical(@download, old @download)
+  claim @downloaded() == (old self).downloaded() and identical(@download, old @download)
 
   @stream.consume(time)
+}
+
+// Moves playback to a time from the stream's start. If that place isn't held, it's a jump: the
+// buffer is emptied, and requests go on from the chunk that's there.
+pub fn Chooser.seek(edit self, target: Duration) -> Seek fails OutsideStream {
+  jumped = @stream.seek(target)
+
+  // This isn't a `cancel`, since a seek says nothing about the link.
+  dropped_download = @download is some(running) and running.request.chunk != @stream.next
+  if dropped_download { @download = none }
+  Seek { jumped, dropped_download }
 }
 
 fn Chooser.begin(edit self, quality: Quality) -> Request {
@@ -367,12 +388,15 @@ fn Chooser.outlook(self) -> Outlook {
     == @stream.chunks[@stream.next..min(@stream.next + @options.horizon, @stream.chunks.size)]
   claim result.buffered == @buffered() and result.max_buffer == @options.max_buffer
   claim result.throughput == @forecast.discounted()
+  claim result.skipped.micros()
+    == @downloaded().micros() - total_micros(@stream.chunks[..@stream.next])
 
   Outlook {
     chunks: @window(),
     throughput: @throughput(),
     buffered: @buffered(),
     max_buffer: @options.max_buffer,
+    skipped: @stream.skipped,
   }
 }
 
@@ -385,7 +409,7 @@ fn Chooser.goals(self) -> Goals {
 
   // The reserve is for what comes after the plan. Without this, a short stream could never build
   // one, and would stay at its lowest quality.
-  var beyond = @stream.length - @stream.downloaded
+  var beyond = @stream.length - @stream.downloaded + @stream.skipped
   for at, chunk in @window() {
     invariant beyond.micros() == total_micros(@stream.chunks[@stream.next + at..])
 
@@ -430,7 +454,7 @@ spec fn Chooser.has_measured_download_of(self, before: Chooser) -> Bool {
   @forecast.has_recorded(before.forecast, dropped.latest.bytes, dropped.latest.elapsed)
 }
 
-// Whether a request is for the first chunk that hasn't been downloaded, at one of its sizes.
+// Whether a request is for the chunk that the buffer needs next, at one of its sizes.
 spec fn is_next(from: Stream, request: Request) -> Bool {
   request.chunk == from.next
     and from.chunks.get(from.next) is some(chunk)

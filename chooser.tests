@@ -479,6 +479,154 @@ test "on a steady link, advice is right about what would really happen" (
   }
 }
 
+const moved = Seek { jumped: false, dropped_download: false }
+const jumped = Seek { jumped: true, dropped_download: false }
+const dropped = Seek { jumped: true, dropped_download: true }
+
+// Stands at 6s of the film, with 14s buffered and a forecast of 1,000,000, and is fetching chunk 5.
+fn playing() -> Chooser {
+  var chooser = Chooser(film())
+  for _ in 0..5 {
+    _ = chooser.start_at(3)
+    chooser.finish(1_200_000, 1.2s)
+  }
+
+  chooser.consume(6s)
+  _ = chooser.start_at(4)
+  chooser.report(900_000, 1s)
+  chooser
+}
+
+test "a seek within the buffer only moves playback" {
+  var chooser = playing()
+  expect chooser.seek(16s) == moved
+  expect chooser.consumed() == 16s and chooser.downloaded() == 20s and chooser.buffered() == 4s
+  expect chooser.seek(20s) == moved and chooser.buffered() == 0s
+  chooser.finish(2_200_000, 2.2s)
+  expect chooser.buffered() == 4s
+}
+
+test "a jump drops the download, and buffers its chunk from the target on" {
+  var chooser = playing()
+  expect chooser.seek(103s) == dropped
+  expect chooser.consumed() == 103s and chooser.downloaded() == 103s
+  expect chooser.report(1_000_000, 1.1s) fails :not_downloading
+  expect chooser.throughput() == 1_000_000
+  expect chooser.start() == Request { chunk: 25, quality: 0, size: 150_000 }
+  chooser.finish(150_000, 150ms)
+  expect chooser.downloaded() == 104s and chooser.buffered() == 1s
+  expect chooser.start()?.chunk == 26
+}
+
+test "a plan counts only the part of a chunk that's after a jump's target" {
+  (target, plan) = each(
+    (100s, Plan { qualities: [0, 4, 4, 4, 4], stall: 150ms }),
+    (103s, Plan { qualities: [0, 0, 4, 4, 4], stall: 150ms }),
+    (103.9s, Plan { qualities: [0, 0, 3, 3, 3], stall: 200ms }),
+  )
+
+  var chooser = playing()
+  _ = chooser.seek(target)
+  expect chooser.plan() == plan
+}
+
+test "a jump into the chunk that's being fetched keeps its download, and its progress" {
+  var chooser = playing()
+  expect chooser.seek(22s) == jumped
+  replacement = Request { chunk: 5, quality: 0, size: 150_000 }
+  expect chooser.advice() == Advice { replacement, finishes_in: 250ms, instead_of: 1.3s }
+  expect chooser.seek(21s) == jumped
+  chooser.finish(2_200_000, 2.2s)
+  expect chooser.buffered() == 3s
+}
+
+// Has finished twelve chunks of the film, and stands at 25s.
+fn at_25_seconds(options: Options = Options {}) -> Chooser {
+  var chooser = after(List.filled(12, (1_000_000, 1s)), options)
+  chooser.consume(25s)
+  chooser
+}
+
+test "by default, nothing that has been played is held" {
+  var chooser = at_25_seconds()
+  expect chooser.seek(25s) == moved and chooser == at_25_seconds()
+  expect chooser.seek(each(24s, 25s - 1us)) == jumped and chooser.start()?.chunk == 6
+}
+
+test "a seek outside the stream is refused, and changes nothing" {
+  var chooser = playing()
+  target = each(-1us, 160s + 1us)
+  expect chooser.seek(target) fails OutsideStream { target, length: 160s }
+  expect chooser == playing()
+}
+
+test "after a jump to its end, the stream counts as downloaded until a jump back" {
+  var chooser = playing()
+  expect chooser.seek(160s) == dropped
+  expect chooser.is_downloaded() and chooser.plan() is none and chooser.start() is none
+  expect chooser.seek(0s) == jumped and not chooser.is_downloaded()
+  expect chooser.start() == Request { chunk: 0, quality: 0, size: 150_000 }
+  expect chooser.throughput() == 1_000_000
+}
+
+fn lasting(durations: [Duration]) -> Chooser {
+  Chooser(durations.map(duration => Chunk { duration, sizes: [100] }))
+}
+
+test "a jump doesn't pass over a chunk of no duration at its target" {
+  var chooser = lasting([4s, 0s, 4s])
+  expect chooser.seek(4s) == jumped and chooser.start()?.chunk == 1
+  expect chooser.seek(5s) == dropped and chooser.start()?.chunk == 2
+
+  chooser = lasting([4s, 0s, 0s])
+  expect chooser.seek(4s) == jumped and chooser.start()?.chunk == 1
+  chooser.finish(100, 1s)
+  expect chooser.seek(4s) == moved and chooser.start()?.chunk == 2
+}
+
+test "the shortest and the longest streams can be sought in" {
+  var chooser = lasting([])
+  expect chooser.seek(0s) == moved and chooser.is_downloaded()
+
+  longest = (1 << 60) * 1us
+  chooser = lasting([longest])
+  expect chooser.seek(longest - 1us) == jumped and chooser.start()?.chunk == 0
+  chooser.finish(100, 1s)
+  expect chooser.downloaded() == longest and chooser.buffered() == 1us
+}
+
+test "dragging the slider leaves the forecast alone" {
+  var chooser = playing()
+  for (target, chunk) in [(40s, 10), (60s, 15), (80s, 20), (100s, 25), (120s, 30), (140s, 35)] {
+    expect chooser.seek(target) == dropped and chooser.start()?.chunk == chunk
+    chooser.report(0, 80ms)
+    expect chooser.throughput() == 1_000_000
+  }
+}
+
+test "after a jump, switches still count from the last chunk that finished" {
+  // The sizes are the same, and the two chunks that are left can't pay for a switch.
+  (played, qualities) = each((0, [0, 0]), (1, [1, 1]))
+  chunks = List.filled(4, Chunk { duration: 2s, sizes: [100, 100] })
+  var chooser = Chooser(chunks, Options { switch_cost: 250 })
+  _ = chooser.start_at(played)
+  chooser.finish(100, 1ms)
+  _ = chooser.start_at(1 - played)
+  expect chooser.seek(5s) == dropped
+  expect chooser.plan()?.qualities == copy qualities[..]
+}
+
+test "after a jump into a chunk, the reserve still shrinks to what's left after the plan" {
+  // Qualities 0, 1 and 2 of the second chunk would leave 7s, 6s and 4s.
+  (after_plan, quality) = each((6s + 1us, 0), (6s, 1), (4s, 2))
+  var chunks = video(3)
+  chunks[0].duration = 9s
+  chunks[2].duration = after_plan
+  var chooser = Chooser(chunks, Options { horizon: 2, switch_cost: 0, first_guess: 200_000 })
+  _ = chooser.seek(3s)
+  expect chooser.plan() == Plan { qualities: [0, quality], stall: 1s }
+}
+
 // Generated numbers lean toward the ends of their ranges, so this also looks for overflows.
 type Step =
   | start

@@ -1,4 +1,6 @@
-// The chunks of a stream, and how much of their time has been downloaded and consumed.
+// The chunks of a stream, where playback stands in it, and where the buffer ends.
+
+import ./throughput { Span }
 
 // `sizes` has the chunk's size in bytes at each quality, from the worst quality to the best. A
 // better quality may happen to be smaller, as it sometimes is in variable-bitrate video.
@@ -34,25 +36,42 @@ NotBuffered is Shown {
   fn text(self) -> Text { "can't consume {@time} when {@buffered} is buffered" }
 }
 
+// An attempt to seek to before the stream's start, or past its end.
+pub data OutsideStream { target: Duration, length: Duration }
+
+OutsideStream is Shown {
+  fn text(self) -> Text { "can't seek to {@target} in a stream that lasts {@length}" }
+}
+
 pub type Stream {
   pub readonly chunks: List<Chunk>,
   pub readonly quality_count: Size,
   pub readonly length: Duration,
 
-  // The chunks before this one have been downloaded.
+  // The chunks before this one have been downloaded, or jumped over.
   pub readonly next: Size = 0,
+
+  // How far into the next chunk a jump landed.
+  pub readonly skipped: Span = 0s,
+
+  // These are places in the stream: where the buffer ends, and where playback stands.
   pub readonly downloaded: Duration = 0s,
   pub readonly consumed: Duration = 0s,
 }
   claim are_sound(@chunks, @quality_count)
   claim @length.micros() == total_micros(@chunks)
-  claim @next <= @chunks.size and @downloaded.micros() == total_micros(@chunks[..@next])
+  claim @next <= @chunks.size
+    and @downloaded.micros() == total_micros(@chunks[..@next]) + @skipped.micros()
+  claim @skipped == 0s or (@next < @chunks.size and @skipped < @chunks[@next].duration)
   claim 0s <= @consumed <= @downloaded
+
+  // Nothing is buffered until the chunk that a jump landed in has arrived.
+  claim @skipped == 0s or @consumed == @downloaded
 
 pub fn Stream.new(take chunks: List<Chunk>) -> Stream fails BadChunk {
   claim succeeds == are_playable(old chunks)
   claim if succeeds {
-    result.chunks == old chunks and result.next == 0 and result.consumed == 0s
+    result.chunks == old chunks and result.next == 0 and result.downloaded == 0s
   }
 
   quality_count = chunks.first()?.sizes.size else 0
@@ -73,20 +92,22 @@ pub fn Stream.new(take chunks: List<Chunk>) -> Stream fails BadChunk {
 
 pub fn Stream.buffered(self) -> Duration {
   claim result >= 0s
-  claim result.micros() == total_micros(@chunks[..@next]) - @consumed.micros()
+  claim result.micros() == total_micros(@chunks[..@next]) + @skipped.micros() - @consumed.micros()
 
   @downloaded - @consumed
 }
 
 pub fn Stream.is_downloaded(self) -> Bool { @next == @chunks.size }
 
-// Adds the next chunk's time to the buffer.
+// Adds the next chunk's time to the buffer, apart from any that was skipped.
 pub fn Stream.finish_chunk(edit self) {
   require @next < @chunks.size
 
   claim @next == old @next + 1 and @chunks == old @chunks and @consumed == old @consumed
+  claim @downloaded.micros() == total_micros(@chunks[..@next])
 
-  @downloaded += @chunks[@next].duration
+  @downloaded += @chunks[@next].duration - @skipped
+  @skipped = 0s
   @next += 1
 }
 
@@ -97,6 +118,32 @@ pub fn Stream.consume(edit self, time: Duration) fails NotBuffered {
 
   if not (0s <= time <= @buffered()) { fail NotBuffered { time, buffered: @buffered() } }
   @consumed += time
+}
+
+// Moves playback to the target, and returns whether that took a jump.
+pub fn Stream.seek(edit self, target: Duration) -> Bool fails OutsideStream {
+  if not (0s <= target <= @length) { fail OutsideStream { target, length: @length } }
+
+  is_jump = not (@consumed <= target <= @downloaded)
+  if is_jump {
+    (@next, @skipped) = locate(@chunks, target)
+    @downloaded = target
+  }
+
+  @consumed = target
+  is_jump
+}
+
+// Returns the first chunk that begins at the target or ends after it, and how far into it the
+// target is. If there's none, it returns the position after the last.
+fn locate(chunks: [Chunk], target: Span) -> (Size, Span) {
+  var left = target
+  for at, chunk in chunks {
+    if left == 0s or left < chunk.duration { return (at, left) }
+    left -= chunk.duration
+  }
+
+  (chunks.size, 0s)
 }
 
 pub spec fn total_micros(chunks: [Chunk]) -> Int { chunks.sum(chunk => chunk.duration.micros()) }

@@ -36,3 +36,4 @@ test "odd streams that have a meaning are accepted" {
 
 expect "{BadChunk.negative_size(3)}" == "chunk 3 has a negative size"
 expect "{NotBuffered { time: 3s, buffered: 2s }}" == "can't consume 3s when 2s is buffered"
+expect "{OutsideStream { target: 3s, length: 2s }}" == "can't seek to 3s in a stream that lasts 2s"
