@@ -50,6 +50,10 @@ pub data Options {
 
   // How long a download or its replacement takes to begin arriving, which is about one round trip.
   restart_delay: Span = 100ms,
+
+  // How much played time the caller keeps, and can seek back into. It doesn't count toward
+  // `max_buffer`.
+  keep_behind: Span = 0s,
 }
 
 // The qualities for the next few chunks, and how long they're predicted to leave the buffer empty.
@@ -360,7 +364,7 @@ pub fn Chooser.consume(edit self, time: Duration) fails NotBuffered {
 // Moves playback to a time from the stream's start. If that place isn't held, it's a jump: the
 // buffer is emptied, and requests go on from the chunk that's there.
 pub fn Chooser.seek(edit self, target: Duration) -> Seek fails OutsideStream {
-  jumped = @stream.seek(target)
+  jumped = @stream.seek(target, @options.keep_behind)
 
   // This isn't a `cancel`, since a seek says nothing about the link.
   dropped_download = @download is some(running) and running.request.chunk != @stream.next

@@ -234,6 +234,7 @@ test "the defaults are the ones in the README" {
     first_guess: 125_000,
     grace: 500ms,
     restart_delay: 100ms,
+    keep_behind: 0s,
   }
 }
 
@@ -551,6 +552,30 @@ test "by default, nothing that has been played is held" {
   var chooser = at_25_seconds()
   expect chooser.seek(25s) == moved and chooser == at_25_seconds()
   expect chooser.seek(each(24s, 25s - 1us)) == jumped and chooser.start()?.chunk == 6
+}
+
+test "played time is held for keep_behind, but not from before the last jump" {
+  var chooser = at_25_seconds(Options { keep_behind: 10s })
+  expect chooser.wait() == 0s
+  expect chooser.seek(15s) == moved and chooser.buffered() == 33s and chooser.wait() == 3s
+  expect chooser.seek(14s) == jumped and chooser.start()?.chunk == 3
+  chooser.finish(150_000, 150ms)
+  chooser.consume(1s)
+  expect chooser.seek(14s) == moved and chooser.buffered() == 2s
+  expect chooser.seek(13s) == jumped and chooser.start()?.chunk == 3
+}
+
+test "keep_behind counts from the furthest place that playback has stood, even by a seek" {
+  var chooser = at_25_seconds(Options { keep_behind: 10s })
+  expect chooser.seek(40s) == moved and chooser.seek(30s) == moved
+  chooser.consume(2s)
+  expect chooser.seek(30s) == moved and chooser.seek(30s - 1us) == jumped
+}
+
+test "a replay from what's held leaves a downloaded stream downloaded" {
+  var chooser = after(List.filled(40, (1_000_000, 1s)), Options { keep_behind: (1 << 60) * 1us })
+  chooser.consume(160s)
+  expect chooser.seek(0s) == moved and chooser.buffered() == 160s and chooser.start() is none
 }
 
 test "a seek outside the stream is refused, and changes nothing" {

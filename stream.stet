@@ -57,16 +57,20 @@ pub type Stream {
   // These are places in the stream: where the buffer ends, and where playback stands.
   pub readonly downloaded: Duration = 0s,
   pub readonly consumed: Duration = 0s,
+
+  // The last jump's target, and the furthest place that playback has stood since.
+  pub readonly jumped_to: Duration = 0s,
+  pub readonly furthest: Duration = 0s,
 }
   claim are_sound(@chunks, @quality_count)
   claim @length.micros() == total_micros(@chunks)
   claim @next <= @chunks.size
     and @downloaded.micros() == total_micros(@chunks[..@next]) + @skipped.micros()
   claim @skipped == 0s or (@next < @chunks.size and @skipped < @chunks[@next].duration)
-  claim 0s <= @consumed <= @downloaded
+  claim 0s <= @jumped_to <= @consumed <= @furthest <= @downloaded
 
-  // Nothing is buffered until the chunk that a jump landed in has arrived.
-  claim @skipped == 0s or @consumed == @downloaded
+  // Nothing is held until the chunk that a jump landed in has arrived.
+  claim @skipped == 0s or @jumped_to == @downloaded
 
 pub fn Stream.new(take chunks: List<Chunk>) -> Stream fails BadChunk {
   claim succeeds == are_playable(old chunks)
@@ -113,24 +117,26 @@ pub fn Stream.finish_chunk(edit self) {
 
 pub fn Stream.consume(edit self, time: Duration) fails NotBuffered {
   claim succeeds == (0s <= time <= (old self).buffered())
-  claim self
-    == if succeeds { Stream { ..old self, consumed: old @consumed + time } } else { old self }
+  claim if succeeds { @has_moved(old self, old @consumed + time) } else { self == old self }
 
   if not (0s <= time <= @buffered()) { fail NotBuffered { time, buffered: @buffered() } }
   @consumed += time
+  @furthest = max(@furthest, @consumed)
 }
 
 // Moves playback to the target, and returns whether that took a jump.
-pub fn Stream.seek(edit self, target: Duration) -> Bool fails OutsideStream {
+pub fn Stream.seek(edit self, target: Duration, keep_behind: Span) -> Bool fails OutsideStream {
   if not (0s <= target <= @length) { fail OutsideStream { target, length: @length } }
 
-  is_jump = not (@consumed <= target <= @downloaded)
+  held_from = max(@furthest - keep_behind, @jumped_to)
+  is_jump = not (held_from <= target <= @downloaded)
   if is_jump {
     (@next, @skipped) = locate(@chunks, target)
-    @downloaded = target
+    (@jumped_to, @furthest, @downloaded) = (target, target, target)
   }
 
   @consumed = target
+  @furthest = max(@furthest, target)
   is_jump
 }
 
@@ -144,6 +150,11 @@ fn locate(chunks: [Chunk], target: Span) -> (Size, Span) {
   }
 
   (chunks.size, 0s)
+}
+
+// Whether this is `before` with playback at this place, and nothing else changed.
+pub spec fn Stream.has_moved(self, before: Stream, place: Duration) -> Bool {
+  self == Stream { ..before, consumed: place, furthest: max(before.furthest, place) }
 }
 
 pub spec fn total_micros(chunks: [Chunk]) -> Int { chunks.sum(chunk => chunk.duration.micros()) }
