@@ -652,6 +652,57 @@ test "after a jump into a chunk, the reserve still shrinks to what's left after 
   expect chooser.plan() == Plan { qualities: [0, quality], stall: 1s }
 }
 
+type Few = Int where 0 <= it <= 3
+data SmallChunk { seconds: Few, megabytes: [Few; 3] }
+
+test "after a jump, plans and advice are those of a stream that was cut at the target" (
+  listed: [SmallChunk; 8],
+  tenths: u8,
+) {
+  chunks = listed.map(chunk => Chunk {
+    duration: chunk.seconds * 1s,
+    sizes: chunk.megabytes.map(size => size * 1_000_000),
+  })
+
+  target = tenths % (listed.sum(chunk => chunk.seconds * 10) + 1) * 100ms
+  starts = starts_of(chunks)
+  first = first_wanted(starts, target)
+  var rest = copy chunks[first..]
+  if not rest.is_empty() { rest[0].duration = starts[first + 1] - target }
+
+  options = Options { first_guess: 1_000_000, reserve: each(2s, 10s) }
+  var sought = Chooser(chunks, options), cut = Chooser(rest, options)
+  _ = sought.seek(target)
+  expect sought.plan() == cut.plan()
+
+  if cut.start_at(2) is none { return }
+  _ = sought.start_at(2)
+  sought.report(500_000, 600ms)
+  cut.report(500_000, 600ms)
+  expect sought.advice() == cut.advice()
+    .map(advice => Advice { ..advice, replacement: Request { ..advice.replacement, chunk: first } })
+}
+
+// Where each chunk begins, and then where the stream ends.
+fn starts_of(chunks: [Chunk]) -> List<Duration> {
+  var starts: List<Duration> = [0s]
+  for at, chunk in chunks { starts.push(starts[at] + chunk.duration) }
+  starts
+}
+
+// The first chunk that begins at the target or ends after it, or else the number of chunks.
+fn first_wanted(starts: [Duration], target: Duration) -> Size {
+  for at in 0..starts.size - 1 {
+    if starts[at] == target or starts[at + 1] > target { return at }
+  }
+
+  starts.size - 1
+}
+
+// A target that was drawn by itself would seldom be near any of these.
+type Landmark = playback | end_of_buffer | start_of_held | start_of_chunk(Size) | percent(u8)
+type Nudge = Int where -1 <= it <= 1
+
 // Generated numbers lean toward the ends of their ranges, so this also looks for overflows.
 type Step =
   | start
@@ -663,6 +714,7 @@ type Step =
   | cancel
   | consume(Duration)
   | drain
+  | seek(Landmark, Nudge)
 
 data AnyChunk { duration: Span, sizes: [ByteCount; 3] }
 
@@ -683,7 +735,10 @@ test "any series of calls keeps the rules" (
   }
 
   var chooser = Chooser(chunks, usable), running: Request? = none
-  var finished = 0, buffered = 0s, bytes = 0, elapsed = 0s
+  var next = 0, buffered = 0s, bytes = 0, elapsed = 0s
+  var downloaded = 0s, held_from = 0s
+  starts = starts_of(chunks)
+  length = starts[chunks.size]
 
   // Steps that are drawn one by one would seldom line up to abandon anything.
   slow_start: List<Step> = [:start_at(2), :go_silent, :abandon_if_slow]
@@ -692,7 +747,7 @@ test "any series of calls keeps the rules" (
     match step {
       :start => if running is none {
         running = chooser.start()
-        expect (running is none) == (finished == chunks.size)
+        expect (running is none) == (next == chunks.size)
       } else {
         expect chooser.start() fails :already_downloading
       }
@@ -711,8 +766,9 @@ test "any series of calls keeps the rules" (
       }
       :finish => if running.take() is not none {
         chooser.finish(bytes, elapsed)
-        buffered += chunks[finished].duration
-        finished += 1
+        buffered += min(chunks[next].duration, starts[next + 1] - downloaded)
+        downloaded = starts[next + 1]
+        next += 1
       }
       :cancel => if running.take() is not none { chooser.cancel() }
       :consume(time) => if 0s <= time <= buffered {
@@ -722,12 +778,39 @@ test "any series of calls keeps the rules" (
         expect chooser.consume(time) fails NotBuffered { time, buffered }
       }
       :drain => chooser.consume(replace(edit buffered, 0s))
+      :seek(landmark, nudge) => {
+        place = match landmark {
+          :playback => downloaded - buffered
+          :end_of_buffer => downloaded
+          :start_of_held => held_from
+          :start_of_chunk(at) => starts[at % starts.size]
+          :percent(percent) => length / 100 * percent
+        }
+
+        target = place + nudge * 1us
+        forecast = chooser.throughput()
+        if target < 0s or target > length {
+          expect chooser.seek(target) fails OutsideStream { target, length }
+        } else if held_from <= target <= downloaded {
+          expect chooser.seek(target) == moved
+          buffered = downloaded - target
+        } else {
+          next = first_wanted(starts, target)
+          if running?.chunk != next { running = none }
+          expect chooser.seek(target) == if running == before { jumped } else { dropped }
+          (held_from, downloaded, buffered) = (target, target, 0s)
+        }
+
+        expect chooser.throughput() == forecast
+      }
     }
 
     if running != before { (bytes, elapsed) = (0, 0s) }
+    held_from = max(held_from, downloaded - buffered - options.keep_behind)
     expect chooser.buffered() == buffered
+    expect chooser.downloaded() == downloaded and chooser.consumed() == downloaded - buffered
     if running is some(request) {
-      expect request.chunk == finished and request.size == chunks[finished].sizes[request.quality]
+      expect request.chunk == next and request.size == chunks[next].sizes[request.quality]
     }
   }
 }
