@@ -104,6 +104,11 @@ pub type Chooser {
   // Switches are never counted from a chunk that wasn't played.
   claim every method except [finish] { @previous == old @previous }
 
+  // Only playing and seeking change where what's held begins.
+  claim every method except [consume, seek] {
+    @stream.jumped_to == old @stream.jumped_to and @stream.furthest == old @stream.furthest
+  }
+
   // Only the end of a download changes the forecast.
   claim every method except [finish, cancel, abandon_if_slow] {
     identical(@forecast, old @forecast)
@@ -204,9 +209,9 @@ pub fn Chooser.start(edit self) -> Request? fails Misuse {
       and request.quality == plan.qualities[0]
   }
 
-  // The wait for the first chunk is as short as it can be.
-  claim if succeeds and result is some(request) and request.chunk == 0 {
-    every size in @stream.chunks[0].sizes { request.size <= size }
+  // The wait for the first chunk is as short as it can be, and so is the wait after a jump.
+  claim if succeeds and result is some(request) and (request.chunk == 0 or @buffered() == 0s) {
+    every size in @stream.chunks[request.chunk].sizes { request.size <= size }
   }
 
   if @download is not none { fail :already_downloading }
@@ -356,7 +361,8 @@ pub fn Chooser.consume(edit self, time: Duration) fails NotBuffered {
   claim succeeds == (0s <= time <= (old self).buffered())
   claim if fails { identical(self, old self) } else { @consumed() == (old self).consumed() + time }
   claim @stream.chunks == old @stream.chunks and @stream.next == old @stream.next
-  claim @downloaded() == (old self).downloaded() and identical(@download, old @download)
+  claim @stream.has_moved(old @stream, @consumed())
+  claim identical(@download, old @download)
 
   @stream.consume(time)
 }
@@ -364,6 +370,25 @@ pub fn Chooser.consume(edit self, time: Duration) fails NotBuffered {
 // Moves playback to a time from the stream's start. If that place isn't held, it's a jump: the
 // buffer is emptied, and requests go on from the chunk that's there.
 pub fn Chooser.seek(edit self, target: Duration) -> Seek fails OutsideStream {
+  claim succeeds == (0 <= target.micros() <= total_micros(@stream.chunks))
+  claim if fails { identical(self, old self) } else { @consumed() == target }
+  claim @stream.chunks == old @stream.chunks and @throughput() == (old self).throughput()
+  claim if succeeds {
+    if (old @stream).holds(target, @options.keep_behind) {
+      not result.jumped and not result.dropped_download and @stream.has_moved(old @stream, target)
+    } else {
+      result.jumped and @stream.has_just_jumped(target)
+    }
+  }
+
+  claim if succeeds {
+    if old @download is some(running) and running.request.chunk != @stream.next {
+      result.dropped_download and @download is none
+    } else {
+      not result.dropped_download and identical(@download, old @download)
+    }
+  }
+
   jumped = @stream.seek(target, @options.keep_behind)
 
   // This isn't a `cancel`, since a seek says nothing about the link.
@@ -437,9 +462,14 @@ fn to_duration(micros: i128) -> Duration {
   Int(min(micros, longest_micros)) * 1us
 }
 
-// Whether this is the stream, and its first `count` chunks are the ones that have been downloaded.
-pub spec fn Chooser.has_fetched(self, chunks: [Chunk], count: Int) -> Bool {
-  @stream.chunks == chunks and @stream.next == count
+// Whether this is the stream, and this is the request that's running, or none if none is.
+pub spec fn Chooser.is_fetching(self, chunks: [Chunk], request: Request?) -> Bool {
+  @stream.chunks == chunks and @download?.request == request
+}
+
+// Whether this chunk is the next, and none of it has been skipped.
+pub spec fn Chooser.needs_all_of(self, chunk: Int) -> Bool {
+  @stream.next == chunk and @stream.skipped == 0s
 }
 
 spec fn Chooser.can_report(self, bytes: Int, elapsed: Duration) -> Bool {

@@ -1,6 +1,6 @@
 // This file is only here for its proofs, which are about any calls that could be made.
 
-import ./chooser { Chooser, Chunk, Options }
+import ./chooser { Chooser, Chunk, Options, Request }
 import ./outlook { Outlook }
 import ./planner { score }
 
@@ -12,37 +12,62 @@ pub type Call =
   | finish(Int, Duration)
   | cancel
   | consume(Duration)
+  | seek(Duration)
 
-// Makes any calls at all, and keeps its own account from the ones that were accepted. The chooser's
-// buffer always agrees with it.
+// Makes any calls at all, and keeps its own account from nothing but their answers, as a caller
+// would. Each chunk that arrives joins on where that account's buffer ends, none is left to ask for
+// only once it reaches the stream's end, and the chooser's buffer always agrees with it.
 pub fn buffer_is_accounted_for(chunks: List<Chunk>, options: Options, calls: [Call]) -> Bool {
   claim result
 
   var picker = Chooser(chunks, options) catch _ { return true }
-  var finished: Size = 0, downloaded: i128 = 0, consumed: i128 = 0
+  var running: Request? = none, downloaded: i128 = 0, consumed: i128 = 0
+
+  // The chunk that has to arrive next. It's none from a jump until a chunk has arrived.
+  var due: Int? = 0
   for call in calls {
-    invariant picker.has_fetched(chunks, finished)
+    invariant picker.is_fetching(chunks, running)
+    invariant picker.downloaded().micros() == downloaded and picker.consumed().micros() == consumed
+    invariant if due is some(chunk) { picker.needs_all_of(chunk) }
 
     match call {
-      :start => _ = picker.start() catch _ { continue }
-      :start_at(quality) => _ = picker.start_at(quality) catch _ { continue }
+      :start => running = picker.start() catch _ { continue }
+      :start_at(quality) => running = picker.start_at(quality) catch _ { continue }
       :report(bytes, elapsed) => picker.report(bytes, elapsed) catch _ { continue }
-      :abandon_if_slow => _ = picker.abandon_if_slow()
-      :cancel => picker.cancel() catch _ { continue }
+      :abandon_if_slow => running = picker.abandon_if_slow() else running
+      :cancel => {
+        picker.cancel() catch _ { continue }
+        running = none
+      }
       :finish(bytes, elapsed) => {
         picker.finish(bytes, elapsed) catch _ { continue }
-        downloaded += chunks[finished].duration.micros()
-        finished += 1
+        arrived = running.take()?.chunk else return false
+        begins = micros_in(chunks[..arrived])
+        ends = begins + chunks[arrived].duration.micros()
+
+        // Only the first chunk after a jump may begin before the buffer's end, which is the target.
+        if due is some(chunk) and (arrived != chunk or begins != downloaded) { return false }
+        if not (begins == downloaded or begins < downloaded < ends) { return false }
+        (downloaded, due) = (ends, arrived + 1)
       }
       :consume(time) => {
         picker.consume(time) catch _ { continue }
         consumed += time.micros()
       }
+      :seek(target) => {
+        seek = picker.seek(target) catch _ { continue }
+        consumed = target.micros()
+        if seek.jumped { (downloaded, due) = (consumed, none) }
+        if seek.dropped_download { running = none }
+      }
     }
   }
 
+  if picker.is_downloaded() and downloaded != micros_in(chunks) { return false }
   picker.buffered().micros() == downloaded - consumed and consumed <= downloaded
 }
+
+fn micros_in(chunks: [Chunk]) -> i128 { chunks.sum(chunk => i128(chunk.duration.micros())) }
 
 // The other claims only cover calls that return. This makes any call of any chooser, and then asks
 // it everything. The two exceptions have sums that could overflow, but only for a plan that's
@@ -58,6 +83,7 @@ pub fn no_call_panics(edit picker: Chooser, call: Call) {
     :finish(bytes, elapsed) => picker.finish(bytes, elapsed) catch _ {}
     :cancel => picker.cancel() catch _ {}
     :consume(time) => picker.consume(time) catch _ {}
+    :seek(target) => _ = picker.seek(target) catch _ {}
   }
 
   _ = (picker.plan(), picker.advice(), picker.wait(), picker.throughput())

@@ -126,6 +126,12 @@ pub fn Stream.consume(edit self, time: Duration) fails NotBuffered {
 
 // Moves playback to the target, and returns whether that took a jump.
 pub fn Stream.seek(edit self, target: Duration, keep_behind: Span) -> Bool fails OutsideStream {
+  claim succeeds == (0 <= target.micros() <= total_micros(@chunks)) and @chunks == old @chunks
+  claim if fails { self == old self } else { result == not (old self).holds(target, keep_behind) }
+  claim if succeeds {
+    if result { @has_just_jumped(target) } else { @has_moved(old self, target) }
+  }
+
   if not (0s <= target <= @length) { fail OutsideStream { target, length: @length } }
 
   held_from = max(@furthest - keep_behind, @jumped_to)
@@ -143,8 +149,17 @@ pub fn Stream.seek(edit self, target: Duration, keep_behind: Span) -> Bool fails
 // Returns the first chunk that begins at the target or ends after it, and how far into it the
 // target is. If there's none, it returns the position after the last.
 fn locate(chunks: [Chunk], target: Span) -> (Size, Span) {
+  proved require every chunk in chunks { chunk.duration >= 0s }
+  proved require target.micros() <= total_micros(chunks)
+
+  claim is_first_wanted(chunks, result.0, target)
+  claim total_micros(chunks[..result.0]) + result.1.micros() == target.micros()
+
   var left = target
   for at, chunk in chunks {
+    invariant left >= 0s and total_micros(chunks[..at]) + left.micros() == target.micros()
+    invariant every earlier in 0..at { not is_wanted(chunks, earlier, target) }
+
     if left == 0s or left < chunk.duration { return (at, left) }
     left -= chunk.duration
   }
@@ -155,6 +170,28 @@ fn locate(chunks: [Chunk], target: Span) -> (Size, Span) {
 // Whether this is `before` with playback at this place, and nothing else changed.
 pub spec fn Stream.has_moved(self, before: Stream, place: Duration) -> Bool {
   self == Stream { ..before, consumed: place, furthest: max(before.furthest, place) }
+}
+
+// Whether nothing is held but the target, and the next chunk is the one that's wanted there.
+pub spec fn Stream.has_just_jumped(self, target: Duration) -> Bool {
+  @jumped_to == target and @downloaded == target and is_first_wanted(@chunks, @next, target)
+}
+
+pub spec fn Stream.holds(self, place: Duration, keep_behind: Span) -> Bool {
+  @jumped_to <= place <= @downloaded and place.micros() >= @furthest.micros() - keep_behind.micros()
+}
+
+// Whether the chunk at this position begins at the target or ends after it.
+spec fn is_wanted(chunks: [Chunk], at: Int, target: Duration) -> Bool {
+  0 <= at < chunks.size
+    and (total_micros(chunks[..at]) == target.micros()
+      or total_micros(chunks[..at + 1]) > target.micros())
+}
+
+// The position after the last chunk stands for none.
+spec fn is_first_wanted(chunks: [Chunk], at: Int, target: Duration) -> Bool {
+  (at == chunks.size or is_wanted(chunks, at, target))
+    and every earlier in 0..at { not is_wanted(chunks, earlier, target) }
 }
 
 pub spec fn total_micros(chunks: [Chunk]) -> Int { chunks.sum(chunk => chunk.duration.micros()) }
