@@ -39,10 +39,11 @@ demo/player.stet has the whole loop, with progress reports and abandoning. To wa
 | `finish(bytes, elapsed)` | Gives the final totals, and buffers the chunk. |
 | `cancel()` | Drops a download that failed. `start` then asks for that chunk again. |
 | `consume(time)` | Takes played time out of the buffer. It fails if that much isn't there. |
+| `seek(target)` | Moves playback, and says whether that was a jump, and whether it dropped your download. |
 | `wait()` | How much to consume before the next `start`. |
 | `plan()` | The qualities that it has in mind for the next few chunks, and their predicted stall. |
 | `throughput()` | The discounted forecast, in bytes per second. |
-| `buffered()`, `downloaded()`, `consumed()`, `is_downloaded()` | Where the stream stands. |
+| `buffered()`, `downloaded()`, `consumed()`, `is_downloaded()` | How much is buffered, where the buffer ends, where playback stands, and whether no chunk is left to fetch. |
 
 A download that goes silent with no more left than the smallest size is never advised against, since no replacement would be sooner. A download that's past its listed size is never abandoned either, however long it's silent, since what's left of it would be a guess. So keep a timeout of your own, and `cancel` when it runs out.
 
@@ -50,7 +51,34 @@ A download that goes silent with no more left than the smallest size is never ad
 
 The reserve applies only at a plan's end, since holding it all the way costs many more switches. Each new plan puts that end off, so even on a steady link the buffer can run far below the reserve, almost to nothing.
 
-To seek, make a new Chooser from the chunks that are left.
+## Seeking
+You may seek at any moment, to a time from zero to the stream's length. Any other fails with `OutsideStream { target, length }`.
+
+```stet
+var picker = Chooser(List.filled(40, chunk), Options { keep_behind: 10s })
+_ = picker.start()
+
+seek = picker.seek(103s)
+if seek.dropped_download { Console.print("stop the download") }
+if seek.jumped { Console.print("throw away all that's held") }
+
+if picker.start() is some(request) {
+  picker.finish(request.size, 150ms)
+  Console.print("chunk {request.chunk}: {picker.buffered()} buffered")
+}
+```
+```text
+stop the download
+throw away all that's held
+chunk 25: 1s buffered
+```
+
+What you hold begins `keep_behind` before the furthest place that playback has stood since the last jump, but never before that jump's target. It ends at `downloaded()`, and includes both ends. A new chooser is as if it had jumped to zero. A seek to a place that you hold only moves playback, and a running download carries on.
+
+Any other seek is a jump. Only one unbroken stretch is ever held, so a jump discards all of it, and going back fetches those chunks again.
+- Requests go on from the first chunk that begins at the target or ends after it. If there's none, the stream counts as downloaded until you jump back.
+- That chunk is fetched whole, but only its part from the target on is buffered, or counted in a plan.
+- A running download carries on if it's for that chunk, so don't `start` another. Any other is dropped, and stays out of the forecast, so don't `cancel` it.
 
 ## How it chooses
 The forecast is the last few downloads' bytes over their time. It's divided by 1 + e, where e is its recent errors as a share of the bytes that arrived.
@@ -75,6 +103,7 @@ Pass options as in `Chooser(chunks, Options { reserve: 2s, max_buffer: 5s })`. T
 | `first_guess` | 125,000 | The bytes per second to assume until some have been measured. |
 | `grace` | 500ms | How long a download runs before it can be judged. |
 | `restart_delay` | 100ms | How long a download or its replacement takes to begin arriving. |
+| `keep_behind` | 0s | How much played time you keep, and can seek back into. It doesn't count toward `max_buffer`. |
 
 ## What's proved
 These hold for any stream, options and calls.
@@ -82,8 +111,9 @@ These hold for any stream, options and calls.
 **Plans**
 - `start` follows a plan that's predicted to stall no longer than any other choice of qualities for those chunks, examined or not. So if any plan avoids stalling, that one does.
 - That plan is the best of those examined, in the order above. If plans tie, the smallest wins, and then the one with the lower first quality.
-- Switches are counted from the last chunk that finished, and never from one that was canceled or abandoned.
-- `start` asks for a stream's first chunk at its smallest size.
+- Switches are counted from the last chunk that finished, and never from one that was canceled, abandoned or dropped.
+- `start` asks for the smallest size for a stream's first chunk, and whenever nothing is buffered.
+- Plans, including a replacement's, count only the part of a chunk that's from a jump's target on.
 
 **Abandoning**
 - There's advice exactly when a download has run long enough to be judged, is predicted to stall, and has a size that's predicted to finish sooner. `abandon_if_slow` follows that advice, and otherwise changes nothing.
@@ -93,14 +123,18 @@ These hold for any stream, options and calls.
 - A steady link that answers within `restart_delay` is never given a recent throughput that's under its real rate.
 
 **The forecast**
-- It's the last `history` downloads' bytes over their time, divided by 1 + e, and rounded down, or the throughput of the slowest of them if that's higher. Until there are any, it's `first_guess`. Every download that ends goes into it, unless it took no time or finished with no bytes.
+- It's the last `history` downloads' bytes over their time, divided by 1 + e, and rounded down, or the throughput of the slowest of them if that's higher. Until there are any, it's `first_guess`. Every download that ends goes into it, unless it took no time, finished with no bytes or was dropped by a jump.
+- A seek never changes it.
 - It's never lower than the slowest download that it remembers.
 - Errors never raise it: it's at most that average, it's the average if there were no errors, and larger errors for the same downloads never give a higher one. That's about the forecast, and not the next chunk's quality. A lower forecast may lead to a plan that starts higher, as [1, 1, 1, 1, 1] does against [0, 0, 2, 2, 2].
 
 **The buffer and the calls**
-- After any series of calls, buffered time is exactly the time of the chunks that have finished minus the time consumed, and is never negative. `wait` is how far that's over `max_buffer`.
-- Every request is for the first chunk that isn't downloaded, at a quality that it has. `start` returns none only when every chunk is downloaded.
-- A call is refused exactly when it's out of turn or out of range, and then changes nothing. Once every chunk is downloaded, `start_at` returns none for any quality.
+- After any series of calls, seeks included, buffered time is exactly the time downloaded minus the time consumed, and is never negative. `wait` is how far that's over `max_buffer`.
+- The time downloaded is the end of the last chunk that finished, or the last jump's target if none has since. The time consumed is the last seek's target, or zero, plus what you've consumed since.
+- Requests go in order from the first chunk, or after a jump, from the first that begins at its target or ends after it. Each is at a quality that its chunk has. `start` returns none only when no chunk is left.
+- After any seek, what's buffered and the chunks that you're then asked for cover the stream from the target to its end, in order, with no gap and no time counted twice.
+- A seek is a jump exactly when you don't hold its target, and otherwise only moves playback. A jump drops a download exactly when it's for another chunk, and otherwise leaves it as it was. The answer says which happened.
+- A call is refused exactly when it's out of turn or out of range, and then changes nothing. Once no chunk is left, `start_at` returns none for any quality.
 - The options that you pass are the ones that all of these rules use, and no call changes them.
 - No call panics, unless it's in one of the two functions that are named below.
 
