@@ -158,6 +158,8 @@ fn locate(chunks: [Chunk], target: Span) -> (Size, Span) {
   var left = target
   for at, chunk in chunks {
     invariant left >= 0s and total_micros(chunks[..at]) + left.micros() == target.micros()
+
+    // No chunk that has been passed over was wanted, so the one that's found is the first.
     invariant every earlier in 0..at { not is_wanted(chunks, earlier, target) }
 
     if left == 0s or left < chunk.duration { return (at, left) }
