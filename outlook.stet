@@ -39,7 +39,7 @@ pub fn Outlook.predict(self, qualities: [Quality]) -> Prediction {
 
 // How much the chunk at this position adds to the buffer.
 pub fn Outlook.micros_gained(self, at: Size) -> Int {
-  require at < @chunks.size
+  proved require at < @chunks.size
 
   @chunks[at].duration.micros() - if at == 0 { @skipped.micros() } else { 0 }
 }
