@@ -1,7 +1,10 @@
 # Notes
 
 ## Open questions
-None.
+1. Should a cap hold even when that makes me stall for longer? A quality above it may be smaller
+   than any that it allows, and then "keep to the cap" can clash with rules 1, 7 and 8. The ticket
+   doesn't name those, so they win, as rule 14 says. With sizes of 200,000 and 150,000 and a cap of
+   0, I'm asked for the first chunk at quality 1, and for the rest at 0 while that stalls no more.
 
 ## Rules that must always hold
 1. I'm never given a plan that's predicted to stall when another plan would avoid stalling. That
@@ -18,7 +21,8 @@ None.
 6. A call that's refused changes nothing.
 7. My plan is chosen from those that change quality at most once, and the one that takes each chunk
    at its smallest. These are the spec's "short sequences of choices", since all of them would be
-   qualities^horizon. No sequence at all stalls less than that last one.
+   qualities^horizon. No sequence at all stalls less than that last one. With a cap, that's each
+   chunk's smallest within the cap, so long as that's as safe (rule 14).
 8. My wait for the first chunk counts as a stall, so my stream always begins with its first chunk's
    smallest size, unless I name a quality.
 9. Part of a chunk doesn't count as downloaded. A chunk's time is buffered when I say that its
@@ -27,6 +31,14 @@ None.
 11. After any seek, what's buffered and the chunks that I'm then asked for cover the stream from the
     target to its end, in order, with no gap and no time counted twice.
 12. A seek never changes my forecast.
+13. With a cap set, the chooser's choices never cost me extra bytes for quality above it. One that's
+    above it is its chunk's smallest size, and is smaller than any that the cap allows.
+14. Plans, requests and replacements keep to my cap whenever some plan within it is as safe as any:
+    it stalls no longer, and if nothing is buffered, its first chunk is no larger. A quality that I
+    name myself isn't capped.
+15. Setting a cap never changes my buffer, my forecast or my running download.
+16. With no cap, or one at or above the best quality, my answers are those of a chooser that never
+    had one.
 
 ## Other rules that a user would notice
 - Predictions take playback to run in real time, and to resume as soon as a late chunk arrives. A
@@ -52,3 +64,5 @@ None.
   buffer lets go of all that's more than `keep_behind` before it.
 - After a jump to the stream's very end, I'm still asked for any chunks of no duration that are
   there. A seek that isn't a jump never asks for one again.
+- Plans that are equally safe are ranked by how few of their chunks are above the cap, before the
+  reserve and the quality. So the reserve is never a reason to go above it.
