@@ -1,7 +1,7 @@
 // Predicts what fetching the next few chunks at given qualities would do to the buffer. Playback is
 // taken to run in real time, and to resume as soon as a late chunk arrives.
 
-import ./stream { Chunk, Quality, are_sound }
+import ./stream { Cap, Chunk, Quality, are_sound }
 import ./throughput { Span, Throughput, micros_to_fetch, transfer_micros }
 
 pub data Outlook {
@@ -44,14 +44,31 @@ pub fn Outlook.micros_gained(self, at: Size) -> Int {
   @chunks[at].duration.micros() - if at == 0 { @skipped.micros() } else { 0 }
 }
 
-// Returns each chunk's smallest quality, or the best of those that tie.
-pub fn Outlook.smallest_plan(self) -> List<Quality> {
+// Returns each chunk's smallest quality, or the best of those that tie. It's only above the cap if
+// none within the cap is as small.
+pub fn Outlook.smallest_plan(self, cap: Cap) -> List<Quality> {
   proved require @is_sound()
 
   claim @is_the_smallest(result)
 
+  var plan = @smallest_plan_within(cap)
+  for at, chunk in @chunks {
+    if cap >= chunk.sizes.size - 1 { continue }
+    quality = smallest(chunk.sizes)
+    if chunk.sizes[quality] < chunk.sizes[plan[at]] { plan[at] = quality }
+  }
+
+  plan
+}
+
+// Returns each chunk's smallest quality among those within the cap, or the best of those that tie.
+pub fn Outlook.smallest_plan_within(self, cap: Cap) -> List<Quality> {
+  proved require @is_sound()
+
   var plan = List<Quality>()
-  for chunk in @chunks { plan.push(smallest(chunk.sizes)) }
+  for chunk in @chunks {
+    plan.push(smallest(chunk.sizes[..min(cap, chunk.sizes.size - 1) + 1]))
+  }
 
   plan
 }

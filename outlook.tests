@@ -1,3 +1,5 @@
+import ./stream { no_cap }
+
 // At 1,000 bytes a second, these take 1, 2 and 5 seconds.
 const chunks: List<Chunk> = List.filled(3, Chunk { duration: 2s, sizes: [1_000, 2_000, 5_000] })
 
@@ -29,5 +31,10 @@ test "the smallest plan goes by size, and takes the better quality in a tie" {
   uneven =
     [[1, 2, 3], [5, 4, 6], [7, 7, 7]].map(sizes => Chunk { duration: 1s, sizes: copy sizes[..] })
   outlook = Outlook { chunks: uneven, throughput: 1, buffered: 0s, max_buffer: 1h }
-  expect outlook.smallest_plan() == [0, 1, 2]
+  expect outlook.smallest_plan(no_cap) == [0, 1, 2]
+
+  // A tie never takes it above the cap, but a smaller size does.
+  expect outlook.smallest_plan(1) == [0, 1, 1] and outlook.smallest_plan(0) == [0, 1, 0]
+  expect outlook.smallest_plan_within(1) == [0, 1, 1]
+  expect outlook.smallest_plan_within(0) == [0, 0, 0]
 }

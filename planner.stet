@@ -1,7 +1,7 @@
 // Compares plans for the next few chunks, and picks the best.
 
 import ./outlook { Outlook, smallest_is_safest }
-import ./stream { Quality }
+import ./stream { Cap, Quality, no_cap }
 import ./throughput { Span }
 
 pub data Goals {
@@ -15,6 +15,9 @@ pub data Goals {
 
   // What a switch of one step costs, as a percentage of what one step gains for an average chunk.
   switch_cost: u16,
+
+  // A plan only goes above this for a smaller size, and only if no plan within it is as safe.
+  cap: Cap = no_cap,
 }
 
 // How a plan turns out. Each field matters only when those above it are equal, so no amount of
@@ -25,6 +28,7 @@ data Outcome {
   // The first chunk's size, if nothing is buffered. Each of its bytes is then waited for, even when
   // two sizes round to the same stall.
   bytes_awaited: Int,
+  chunks_above_cap: Int,
   short_of_reserve: i128,
   score: i128,
 }
@@ -44,8 +48,8 @@ pub fn best_plan(outlook: Outlook, goals: Goals) -> List<Quality> {
   claim outlook.is_prompt(result[0])
   claim if outlook.buffered == 0s { outlook.is_smallest(result[..1]) }
 
-  var best = outlook.smallest_plan(), best_outcome = judge(outlook, goals, best)
-  spec least = best
+  least = least_plan(outlook, goals)
+  var best = copy least, best_outcome = judge(outlook, goals, best)
 
   size = outlook.chunks.size
   quality_count = outlook.chunks[0].sizes.size
@@ -72,8 +76,12 @@ pub fn best_plan(outlook: Outlook, goals: Goals) -> List<Quality> {
         invariant wins_up_to(outlook, goals, least, best, first, second, switch_at)
 
         plan = List<Quality>.filled_by(size, at => if at < switch_at { first } else { second })
-        outcome = judge(outlook, goals, plan)
         prove switches_at(plan, switch_at)
+        if max(first, second) > goals.cap and not only_exceeds_with(goals.cap, least, plan) {
+          continue
+        }
+
+        outcome = judge(outlook, goals, plan)
         proof smallest_is_safest(outlook, least, plan)
         if outcome.is_better_than(best_outcome) { (best, best_outcome) = (plan, outcome) }
       }
@@ -90,6 +98,30 @@ pub fn best_plan(outlook: Outlook, goals: Goals) -> List<Quality> {
   best
 }
 
+// Returns the smallest plan within the cap, unless the smallest of all is safer. That can happen
+// because a better quality may be smaller than a worse one.
+fn least_plan(outlook: Outlook, goals: Goals) -> List<Quality> {
+  proved require outlook.is_sound()
+
+  least = outlook.smallest_plan(goals.cap)
+  if least.all(quality => quality <= goals.cap) { return least }
+
+  within = outlook.smallest_plan_within(goals.cap)
+  is_safer = judge(outlook, goals, least).is_better_than(judge(outlook, goals, within))
+  if is_safer { least } else { within }
+}
+
+// Whether each quality of a plan that's above the cap is the one that `least` has there.
+fn only_exceeds_with(cap: Cap, least: [Quality], plan: [Quality]) -> Bool {
+  proved require least.size == plan.size
+
+  for at, quality in plan {
+    if quality > cap and quality != least[at] { return false }
+  }
+
+  true
+}
+
 fn judge(outlook: Outlook, goals: Goals, plan: [Quality]) -> Outcome {
   proved require outlook.is_sound() and outlook.is_plan(plan)
 
@@ -101,14 +133,15 @@ fn judge(outlook: Outlook, goals: Goals, plan: [Quality]) -> Outcome {
   Outcome {
     stall: prediction.stall,
     bytes_awaited: if outlook.buffered == 0s { outlook.chunks[0].sizes[plan[0]] } else { 0 },
+    chunks_above_cap: plan.count(quality => quality > goals.cap),
     short_of_reserve: max(goals.reserve.micros() - prediction.buffered, 0),
     score: score(outlook, goals, plan),
   }
 }
 
 fn Outcome.is_better_than(self, other: Outcome) -> Bool {
-  (@stall, @bytes_awaited, @short_of_reserve, other.score)
-    < (other.stall, other.bytes_awaited, other.short_of_reserve, @score)
+  (@stall, @bytes_awaited, @chunks_above_cap, @short_of_reserve, other.score)
+    < (other.stall, other.bytes_awaited, other.chunks_above_cap, other.short_of_reserve, @score)
 }
 
 // Quality times duration, less the cost of the switches. It's scaled up by 100 times the plan's

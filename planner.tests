@@ -9,9 +9,10 @@ fn plan_for(
   reserve: Span = 0s,
   previous: Quality? = none,
   switch_cost: u16 = 100,
+  cap: Cap = no_cap,
 ) -> List<Quality> {
   outlook = Outlook { chunks, throughput: 1_000, buffered, max_buffer: 1h }
-  best_plan(outlook, Goals { reserve, previous, switch_cost })
+  best_plan(outlook, Goals { reserve, previous, switch_cost, cap })
 }
 
 test "quality is as high as the buffer can pay for" {
@@ -65,6 +66,37 @@ test "the only safe plan is found, even if it switches at every chunk" {
   expect plan_for([up, down, up, down], 1s) == [0, 1, 0, 1]
 }
 
+test "a plan keeps to the cap, even when the chunk before it was above" {
+  (cap, quality) = each((0, 0), (1, 1), (2, 2), (3, 2))
+  expect plan_for([usual, usual], 1m, previous: 2, cap: cap) == [quality, quality]
+}
+
+test "switches count from a chunk that was above the cap" {
+  // There's time for qualities that add up to 1, so the order depends on what came before.
+  short = Chunk { ..usual, duration: 1s }
+  expect plan_for([short, short], 2s, previous: 2, switch_cost: 50, cap: 1) == [1, 0]
+  expect plan_for([short, short], 2s, previous: 0, switch_cost: 50, cap: 1) == [0, 1]
+}
+
+// Its best quality is its smallest.
+const odd = Chunk { duration: 2s, sizes: [3_000, 4_000, 1_000] }
+
+test "a smaller size above the cap is taken to avoid a stall, but not to keep the reserve" {
+  expect plan_for([odd], 3s, reserve: 1m, cap: 1) == [0]
+  expect plan_for([odd], 3s - 1us, cap: 1) == [2]
+}
+
+test "a plan that has to go above the cap does so for as few chunks as it can" {
+  expect plan_for([odd, usual, usual], 1s, cap: 1) == [2, 1, 1]
+  expect plan_for([odd, odd, odd], 4s, cap: 0) == [0, 0, 2]
+}
+
+test "the only safe plan within the cap is found, even if it switches at every chunk" {
+  up = Chunk { duration: 1s, sizes: [1_000, 9_000, 500] }
+  down = Chunk { duration: 1s, sizes: [9_000, 1_000, 500] }
+  expect plan_for([up, down, up, down], 1s, cap: 1) == [0, 1, 0, 1]
+}
+
 // The model plays each plan out a second at a time, on a link that carries a byte a second.
 type Small = Int where 0 <= it <= 6
 data SmallChunk { seconds: Small, sizes: [Small; 3] }
@@ -115,6 +147,31 @@ test "no plan stalls less, and none with one switch is better" (world: World, sw
     var runs = copy other
     runs.dedup()
     if runs.size <= 2 { expect chosen_rank <= rank }
+  }
+}
+
+test "a capped plan is that of a stream with no higher qualities, unless that would stall longer" (
+  world: World,
+  switch_cost: u8,
+) {
+  cap = each(0, 1, 2)
+  previous: Quality? = each(none, 0, 2)
+  goals = Goals { reserve: world.reserve * 1s, previous, switch_cost }
+  chunks = world.listed()
+  buffered = world.buffered * 1s
+  outlook = Outlook { chunks, throughput: 1, buffered, max_buffer: world.max_buffer * 1s }
+  chosen = best_plan(outlook, Goals { ..goals, cap })
+
+  fewer = chunks.map(chunk => Chunk { ..chunk, sizes: copy chunk.sizes[..cap + 1] })
+  within = best_plan(Outlook { ..outlook, chunks: fewer }, goals)
+  least_stall = world.rank(best_plan(outlook, goals), previous, switch_cost).0
+  expect world.rank(chosen, previous, switch_cost).0 == least_stall
+  if world.rank(within, previous, switch_cost).0 == least_stall { expect chosen == within }
+
+  for at, quality in chosen {
+    if quality > cap {
+      expect fewer[at].sizes.all(size => chunks[at].sizes[quality] < size)
+    }
   }
 }
 

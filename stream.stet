@@ -9,6 +9,11 @@ pub data Chunk { duration: Duration, sizes: List<Int> }
 // A position in a chunk's sizes, so 0 is the worst.
 pub type Quality = Size
 
+// The highest quality to choose. One that's at or above the best is the same as none.
+pub type Cap = Int where it >= 0
+
+pub const no_cap: Cap = Int.max_value()
+
 // Why a list of chunks was refused. The number is the position of the chunk at fault.
 pub type BadChunk =
   | no_sizes(Size)
