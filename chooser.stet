@@ -9,7 +9,7 @@ import ./download { Download }
 import ./forecast { Forecast }
 import ./outlook { Outlook }
 import ./planner { Goals, best_plan, is_best }
-import ./stream { Stream, are_playable, total_micros }
+import ./stream { Cap, Stream, are_playable, no_cap, total_micros }
 import ./throughput { micros_to_fetch, transfer_micros }
 
 pub type ByteCount = throughput.ByteCount
@@ -96,10 +96,14 @@ pub type Chooser {
   // The quality of the last chunk that finished.
   previous: Quality? = none,
   download: Download? = none,
+  cap: Cap = no_cap,
 }
   claim if @download is some(running) { is_next(@stream, running.request) }
   claim @forecast.has_settings(@options.first_guess, @options.history)
   claim every method { @options == old @options }
+
+  // A cap lasts until it's changed.
+  claim every method except [set_cap] { @cap == old @cap }
 
   // Switches are never counted from a chunk that wasn't played.
   claim every method except [finish] { @previous == old @previous }
@@ -122,7 +126,10 @@ pub fn Chooser.new(take chunks: List<Chunk>, options: Options = Options {}) -> C
   }
 
   claim if succeeds { result.consumed() == 0s and result.downloaded() == 0s }
-  claim if succeeds { result.download is none and result.previous is none }
+  claim if succeeds {
+    result.download is none and result.previous is none and result.cap == no_cap
+  }
+
   claim if succeeds { result.options == options and result.forecast.is_unused() }
   claim succeeds
     == (are_playable(old chunks)
@@ -219,7 +226,8 @@ pub fn Chooser.start(edit self) -> Request? fails Misuse {
   @begin(plan.qualities[0])
 }
 
-// Does what `start` does, but at a quality that the caller has chosen, and that may stall.
+// Does what `start` does, but at a quality that the caller has chosen. It isn't capped, and it may
+// stall.
 pub fn Chooser.start_at(edit self, quality: Int) -> Request? fails Misuse {
   claim succeeds
     == (old @download is none and (@is_downloaded() or 0 <= quality < @stream.quality_count))
@@ -397,6 +405,17 @@ pub fn Chooser.seek(edit self, target: Duration) -> Seek fails OutsideStream {
   Seek { jumped, dropped_download }
 }
 
+// Sets the highest quality to choose from now on. To lift the cap, pass the best quality or more.
+// A quality above it is only chosen if it's smaller than any within it, and that saves stalling.
+pub fn Chooser.set_cap(edit self, quality: Int) fails Misuse {
+  claim fails == (quality < 0)
+  claim if fails { identical(self, old self) } else { @cap == quality }
+  claim identical(self, Chooser { ..old self, cap: @cap })
+
+  if quality < 0 { fail :no_such_quality }
+  @cap = quality
+}
+
 fn Chooser.begin(edit self, quality: Quality) -> Request {
   proved require not @is_downloaded() and quality < @stream.quality_count
 
@@ -435,6 +454,7 @@ fn Chooser.goals(self) -> Goals {
   claim result.reserve.micros()
     == min(@options.reserve.micros(), total_micros(@stream.chunks[after_plan..]))
   claim result.previous == @previous and result.switch_cost == @options.switch_cost
+  claim result.cap == @cap
 
   // The reserve is for what comes after the plan. Without this, a short stream could never build
   // one, and would stay at its lowest quality.
@@ -449,6 +469,7 @@ fn Chooser.goals(self) -> Goals {
     reserve: min(@options.reserve, beyond),
     previous: @previous,
     switch_cost: @options.switch_cost,
+    cap: @cap,
   }
 }
 

@@ -484,8 +484,8 @@ const moved = Seek { jumped: false, dropped_download: false }
 const jumped = Seek { jumped: true, dropped_download: false }
 const dropped = Seek { jumped: true, dropped_download: true }
 
-// Stands at 6s of the film, with 14s buffered and a forecast of 1,000,000, and is fetching chunk 5.
-fn playing() -> Chooser {
+// Stands at 6s of the film, with 14s buffered, a forecast of 1,000,000 and no download running.
+fn between_chunks() -> Chooser {
   var chooser = Chooser(film())
   for _ in 0..5 {
     _ = chooser.start_at(3)
@@ -493,6 +493,12 @@ fn playing() -> Chooser {
   }
 
   chooser.consume(6s)
+  chooser
+}
+
+// The same, but it's fetching chunk 5.
+fn playing() -> Chooser {
+  var chooser = between_chunks()
   _ = chooser.start_at(4)
   chooser.report(900_000, 1s)
   chooser
@@ -652,6 +658,94 @@ test "after a jump into a chunk, the reserve still shrinks to what's left after 
   expect chooser.plan() == Plan { qualities: [0, quality], stall: 1s }
 }
 
+test "a cap limits plans and requests, and leaves the buffer and the forecast alone" {
+  var chooser = between_chunks()
+  expect chooser.plan()?.qualities == [4, 4, 4, 4, 4]
+  chooser.set_cap(2)
+  expect chooser.buffered() == 14s and chooser.throughput() == 1_000_000
+  expect chooser.plan() == Plan { qualities: [2, 2, 2, 2, 2], stall: 0s }
+  expect chooser.start() == Request { chunk: 5, quality: 2, size: 600_000 }
+}
+
+test "a cap can be changed or lifted, and a negative one is refused" {
+  var chooser = between_chunks()
+  for (cap, quality) in [(0, 0), (4, 4), (99, 4), (Int.max_value(), 4), (1, 1)] {
+    chooser.set_cap(cap)
+    expect chooser.plan()?.qualities == List<Quality>.filled(5, quality)
+  }
+
+  expect chooser.set_cap(-1) fails :no_such_quality
+  expect chooser.plan()?.qualities == [1, 1, 1, 1, 1]
+}
+
+test "a running download carries on above a new cap" {
+  var chooser = between_chunks()
+  expect chooser.start() == Request { chunk: 5, quality: 4, size: 2_200_000 }
+  chooser.report(900_000, 1s)
+  chooser.set_cap(1)
+  expect chooser.advice() is none
+  chooser.finish(2_200_000, 2.2s)
+  expect chooser.buffered() == 18s
+  expect chooser.start() == Request { chunk: 6, quality: 1, size: 375_000 }
+}
+
+test "a quality that's named isn't capped, but its replacement is" {
+  var chooser = between_chunks()
+  chooser.set_cap(1)
+  expect chooser.start_at(4) == Request { chunk: 5, quality: 4, size: 2_200_000 }
+  chooser.consume(11s)
+  chooser.report(750_000, 3.1s)
+  capped = Request { chunk: 5, quality: 1, size: 375_000 }
+  expect chooser.advice() == Advice { replacement: capped, finishes_in: 1.6s, instead_of: 5.8s }
+
+  chooser.set_cap(4)
+  better = Request { chunk: 5, quality: 2, size: 600_000 }
+  expect chooser.advice() == Advice { replacement: better, finishes_in: 2.5s, instead_of: 5.8s }
+}
+
+test "a cap lasts through a seek" {
+  var chooser = between_chunks()
+  chooser.set_cap(2)
+  _ = chooser.seek(103s)
+  expect chooser.plan() == Plan { qualities: [0, 2, 2, 2, 2], stall: 150ms }
+  expect chooser.start() == Request { chunk: 25, quality: 0, size: 150_000 }
+}
+
+test "a cap can be set before the first chunk" {
+  var chooser = Chooser(film())
+  chooser.set_cap(2)
+  expect chooser.start() == Request { chunk: 0, quality: 0, size: 150_000 }
+  chooser.finish(150_000, 150ms)
+  expect chooser.plan() == Plan { qualities: [2, 2, 2, 2, 2], stall: 0s }
+  expect chooser.start() == Request { chunk: 1, quality: 2, size: 600_000 }
+}
+
+test "a cap can be set when there's nothing to fetch" {
+  var chooser = Chooser([])
+  chooser.set_cap(0)
+  expect chooser.set_cap(-1) fails :no_such_quality
+  expect chooser.start() is none
+}
+
+test "a stream begins with its smallest size even above the cap, and then keeps to the cap" {
+  // At the highest guess, both sizes round to the same time.
+  first_guess = each(125_000, Int.max_value())
+  chunks = List.filled(3, Chunk { duration: 4s, sizes: [200_000, 150_000] })
+  var chooser = Chooser(chunks, Options { first_guess })
+  chooser.set_cap(0)
+  expect chooser.plan()?.qualities == [1, 0, 0]
+  for quality in [1, 0, 0] { expect chooser.fetch(1_000_000) == quality }
+}
+
+test "a replacement is only above the cap if it's smaller, and none within it would be in time" {
+  // At 100 kB a second, the first two sizes would take 3.1s and 1.1s with their delay.
+  (buffered, quality) = each((3.1s, 0), (3.1s - 1us, 1))
+  var chooser = fetching([300_000, 100_000, 4_000_000], buffered, Options {})
+  chooser.set_cap(0)
+  chooser.report(400_000, 4.1s)
+  expect chooser.abandon_if_slow()?.quality == quality
+}
+
 type Few = Int where 0 <= it <= 3
 data SmallChunk { seconds: Few, megabytes: [Few; 3] }
 
@@ -683,6 +777,28 @@ test "after a jump, plans and advice are those of a stream that was cut at the t
     .map(advice => Advice { ..advice, replacement: Request { ..advice.replacement, chunk: first } })
 }
 
+test "a cap that's been lifted leaves the plans and advice of a chooser that never had one" (
+  listed: [SmallChunk; 8],
+  tenths: [u8; 8],
+) {
+  chunks = listed.map(chunk => Chunk {
+    duration: chunk.seconds * 1s,
+    sizes: chunk.megabytes.map(size => size * 1_000_000),
+  })
+
+  var plain = Chooser(chunks), lifted = Chooser(chunks)
+  lifted.set_cap(0)
+  lifted.set_cap(each(2, 3))
+  for time in tenths {
+    expect lifted.plan() == plain.plan() and lifted.start() == plain.start()
+    plain.report(500_000, time * 100ms)
+    lifted.report(500_000, time * 100ms)
+    expect lifted.advice() == plain.advice()
+    plain.finish(3_000_000, time * 100ms)
+    lifted.finish(3_000_000, time * 100ms)
+  }
+}
+
 // Where each chunk begins, and then where the stream ends.
 fn starts_of(chunks: [Chunk]) -> List<Duration> {
   var starts: List<Duration> = [0s]
@@ -702,6 +818,7 @@ fn first_wanted(starts: [Duration], target: Duration) -> Size {
 // A target that was drawn by itself would seldom be near any of these.
 type Landmark = playback | end_of_buffer | start_of_held | start_of_chunk(Size) | percent(u8)
 type Nudge = Int where -1 <= it <= 1
+type SmallCap = Int where -1 <= it <= 3
 
 // Generated numbers lean toward the ends of their ranges, so this also looks for overflows.
 type Step =
@@ -715,6 +832,7 @@ type Step =
   | consume(Duration)
   | drain
   | seek(Landmark, Nudge)
+  | set_cap(SmallCap)
 
 data AnyChunk { duration: Span, sizes: [ByteCount; 3] }
 
@@ -736,7 +854,7 @@ test "any series of calls keeps the rules" (
 
   var chooser = Chooser(chunks, usable), running: Request? = none
   var next = 0, buffered = 0s, bytes = 0, elapsed = 0s
-  var downloaded = 0s, held_from = 0s
+  var downloaded = 0s, held_from = 0s, cap = 2
   starts = starts_of(chunks)
   length = starts[chunks.size]
 
@@ -803,6 +921,19 @@ test "any series of calls keeps the rules" (
 
         expect chooser.throughput() == forecast
       }
+      :set_cap(quality) => if quality < 0 {
+        expect chooser.set_cap(quality) fails :no_such_quality
+      } else {
+        forecast = chooser.throughput()
+        chooser.set_cap(quality)
+        cap = quality
+        expect chooser.throughput() == forecast
+      }
+    }
+
+    if running != before and running is some(request) and step is not :start_at(_) {
+      expect request.quality <= cap
+        or chunks[next].sizes[..cap + 1].all(size => request.size < size)
     }
 
     if running != before { (bytes, elapsed) = (0, 0s) }

@@ -13,6 +13,7 @@ pub type Call =
   | cancel
   | consume(Duration)
   | seek(Duration)
+  | set_cap(Int)
 
 // Makes any calls at all, and keeps its own account from nothing but their answers, as a caller
 // would. Each chunk that arrives joins on where that account's buffer ends, none is left to ask for
@@ -60,6 +61,7 @@ pub fn buffer_is_accounted_for(chunks: List<Chunk>, options: Options, calls: [Ca
         if seek.jumped { (downloaded, due) = (consumed, none) }
         if seek.dropped_download { running = none }
       }
+      :set_cap(quality) => picker.set_cap(quality) catch _ { continue }
     }
   }
 
@@ -84,6 +86,7 @@ pub fn no_call_panics(edit picker: Chooser, call: Call) {
     :cancel => picker.cancel() catch _ {}
     :consume(time) => picker.consume(time) catch _ {}
     :seek(target) => _ = picker.seek(target) catch _ {}
+    :set_cap(quality) => picker.set_cap(quality) catch _ {}
   }
 
   _ = (picker.plan(), picker.advice(), picker.wait(), picker.throughput())
