@@ -52,8 +52,9 @@ pub fn Outlook.smallest_plan(self, cap: Cap) -> List<Quality> {
   claim @is_the_smallest(result)
 
   var plan = @smallest_plan_within(cap)
+  if cap >= @chunks[0].sizes.size - 1 { return plan }
+
   for at, chunk in @chunks {
-    if cap >= chunk.sizes.size - 1 { continue }
     quality = smallest(chunk.sizes)
     if chunk.sizes[quality] < chunk.sizes[plan[at]] { plan[at] = quality }
   }

@@ -53,6 +53,7 @@ pub fn best_plan(outlook: Outlook, goals: Goals) -> List<Quality> {
 
   size = outlook.chunks.size
   quality_count = outlook.chunks[0].sizes.size
+  var plan = List<Quality>.filled(size, 0)
   for first in 0..quality_count {
     invariant if outlook.buffered == 0s {
       best_outcome.bytes_awaited == outlook.chunks[0].sizes[best[0]]
@@ -75,7 +76,10 @@ pub fn best_plan(outlook: Outlook, goals: Goals) -> List<Quality> {
         invariant best == least or best[0] <= first
         invariant wins_up_to(outlook, goals, least, best, first, second, switch_at)
 
-        plan = List<Quality>.filled_by(size, at => if at < switch_at { first } else { second })
+        for at in 0..size {
+          plan[at] = if at < switch_at { first } else { second }
+        }
+
         prove switches_at(plan, switch_at)
         if max(first, second) > goals.cap and not only_exceeds_with(goals.cap, least, plan) {
           continue
@@ -83,7 +87,10 @@ pub fn best_plan(outlook: Outlook, goals: Goals) -> List<Quality> {
 
         outcome = judge(outlook, goals, plan)
         proof smallest_is_safest(outlook, least, plan)
-        if outcome.is_better_than(best_outcome) { (best, best_outcome) = (plan, outcome) }
+        if outcome.is_better_than(best_outcome) {
+          swap(edit best, edit plan)
+          best_outcome = outcome
+        }
       }
     }
   }
@@ -133,7 +140,11 @@ fn judge(outlook: Outlook, goals: Goals, plan: [Quality]) -> Outcome {
   Outcome {
     stall: prediction.stall,
     bytes_awaited: if outlook.buffered == 0s { outlook.chunks[0].sizes[plan[0]] } else { 0 },
-    chunks_above_cap: plan.count(quality => quality > goals.cap),
+    chunks_above_cap: if goals.cap == no_cap {
+      0
+    } else {
+      plan.count(quality => quality > goals.cap)
+    },
     short_of_reserve: max(goals.reserve.micros() - prediction.buffered, 0),
     score: score(outlook, goals, plan),
   }
