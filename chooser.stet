@@ -7,7 +7,7 @@ pub module
 
 import ./download { Download }
 import ./forecast { Forecast }
-import ./outlook { Outlook }
+import ./outlook { Outlook, is_within, saves_bytes }
 import ./planner { Goals, best_plan, is_best }
 import ./stream { Cap, Stream, are_playable, no_cap, total_micros }
 import ./throughput { micros_to_fetch, transfer_micros }
@@ -190,6 +190,11 @@ pub fn Chooser.plan(self) -> Plan? {
   claim (result is none) == @is_downloaded()
   claim if result is some(plan) { @is_safest(plan.qualities) }
   claim if result is some(plan) { is_best(@outlook(), @goals(), plan.qualities) }
+  claim if result is some(plan) { @outlook().saves_bytes_above(plan.qualities, @cap) }
+  claim if result is some(plan) and @outlook().is_safe_to_keep_to(@cap) {
+    is_within(plan.qualities, @cap)
+  }
+
   claim if result is some(plan) {
     plan.stall.micros() == min(@outlook().stall_of(plan.qualities), longest_micros)
   }
@@ -215,6 +220,8 @@ pub fn Chooser.start(edit self) -> Request? fails Misuse {
       and (old self).plan() is some(plan)
       and request.quality == plan.qualities[0]
   }
+
+  claim if succeeds and result is some(request) { @costs_nothing_extra(request) }
 
   // The wait for the first chunk is as short as it can be, and so is the wait after a jump.
   claim if succeeds and result is some(request) and (request.chunk == 0 or @buffered() == 0s) {
@@ -320,6 +327,7 @@ pub fn Chooser.advice(self) -> Advice? {
   claim if result is some(advice) { @has_true_times(advice) }
   claim if result is some(advice) { @begins_best_plan(advice.replacement) }
   claim if result is some(advice) { @is_in_time_or_soonest(advice.replacement) }
+  claim if result is some(advice) { @costs_nothing_extra(advice.replacement) }
 
   // Whatever the throughput turns out to be, there's less to fetch than there was.
   claim if result is some(advice) {
@@ -516,6 +524,12 @@ spec fn is_next(from: Stream, request: Request) -> Bool {
     and chunk.sizes.get(request.quality) == request.size
 }
 
+// Whether a request is within the cap, or else is for fewer bytes than any that is.
+spec fn Chooser.costs_nothing_extra(self, request: Request) -> Bool {
+  chunk = @stream.chunks.get(request.chunk) else return false
+  request.quality <= @cap or saves_bytes(chunk, request.quality, @cap)
+}
+
 // Whether these qualities are a plan for the next `horizon` chunks, or all that are left, and no
 // other is predicted to stall for less.
 spec fn Chooser.is_safest(self, qualities: [Quality]) -> Bool {
@@ -556,7 +570,8 @@ spec fn Chooser.has_true_times(self, advice: Advice) -> Bool {
 }
 
 // Whether a replacement is the first choice of the best plan, which no other would stall less than,
-// at the running download's throughput, once the delay has been played out of the buffer.
+// at the running download's throughput, once the delay has been played out of the buffer. That plan
+// keeps to the cap if it's safe to.
 spec fn Chooser.begins_best_plan(self, replacement: Request) -> Bool {
   running = @download else return false
   rate = running.recent_throughput(@options.restart_delay) else return false
@@ -568,7 +583,10 @@ spec fn Chooser.begins_best_plan(self, replacement: Request) -> Bool {
 
   ahead = Outlook { ..@outlook(), throughput: rate, buffered: left }
   any plan: List<Quality> {
-    plan.first() == replacement.quality and ahead.is_safest(plan) and is_best(ahead, @goals(), plan)
+    plan.first() == replacement.quality
+      and ahead.is_safest(plan)
+      and is_best(ahead, @goals(), plan)
+      and if ahead.is_safe_to_keep_to(@cap) { is_within(plan, @cap) }
   }
 }
 

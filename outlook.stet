@@ -49,7 +49,7 @@ pub fn Outlook.micros_gained(self, at: Size) -> Int {
 pub fn Outlook.smallest_plan(self, cap: Cap) -> List<Quality> {
   proved require @is_sound()
 
-  claim @is_the_smallest(result)
+  claim @is_the_smallest(result, cap)
 
   var plan = @smallest_plan_within(cap)
   if cap >= @chunks[0].sizes.size - 1 { return plan }
@@ -65,6 +65,8 @@ pub fn Outlook.smallest_plan(self, cap: Cap) -> List<Quality> {
 // Returns each chunk's smallest quality among those within the cap, or the best of those that tie.
 pub fn Outlook.smallest_plan_within(self, cap: Cap) -> List<Quality> {
   proved require @is_sound()
+
+  claim @is_the_smallest_within(result, cap)
 
   var plan = List<Quality>()
   for chunk in @chunks {
@@ -112,13 +114,58 @@ pub spec fn Outlook.is_smallest(self, qualities: [Quality]) -> Bool {
 }
 
 // Whether this is the plan that takes each chunk at its smallest, and the best quality of that
-// size.
-pub spec fn Outlook.is_the_smallest(self, qualities: [Quality]) -> Bool {
-  @is_plan(qualities) and @is_smallest(qualities) and every at, quality in qualities {
-    every better, size in @chunks[at].sizes {
-      if better > quality { size > @chunks[at].sizes[quality] }
+// size, which is within the cap if any of that size is.
+pub spec fn Outlook.is_the_smallest(self, qualities: [Quality], cap: Cap) -> Bool {
+  @is_plan(qualities)
+    and @is_smallest(qualities)
+    and @saves_bytes_above(qualities, cap)
+    and every at, quality in qualities {
+      every better, size in @chunks[at].sizes {
+        if better > quality and (better <= cap or quality > cap) {
+          size > @chunks[at].sizes[quality]
+        }
+      }
+    }
+}
+
+// The same, as if there were no qualities above the cap.
+pub spec fn Outlook.is_the_smallest_within(self, qualities: [Quality], cap: Cap) -> Bool {
+  @is_plan(qualities) and is_within(qualities, cap) and every at, quality in qualities {
+    every other, size in @chunks[at].sizes {
+      if other <= cap {
+        size > @chunks[at].sizes[quality]
+          or (size == @chunks[at].sizes[quality] and other <= quality)
+      }
     }
   }
+}
+
+pub spec fn is_within(qualities: [Quality], cap: Cap) -> Bool {
+  every quality in qualities { quality <= cap }
+}
+
+// Whether each quality that's above the cap is its chunk's smallest size, and is smaller than any
+// that's within the cap.
+pub spec fn Outlook.saves_bytes_above(self, qualities: [Quality], cap: Cap) -> Bool {
+  @starts_plan(qualities) and every at, quality in qualities {
+    if quality > cap { saves_bytes(@chunks[at], quality, cap) }
+  }
+}
+
+pub spec fn saves_bytes(chunk: Chunk, quality: Quality, cap: Cap) -> Bool {
+  chosen = chunk.sizes.get(quality) else return false
+  every other, size in chunk.sizes {
+    if other <= cap { chosen < size } else { chosen <= size }
+  }
+}
+
+// Whether no plan stalls less than this one, or waits for fewer bytes with nothing buffered.
+pub spec fn Outlook.is_as_safe_as_any(self, qualities: [Quality]) -> Bool {
+  @is_safest(qualities) and if @buffered == 0s { @is_smallest(qualities.first_items(1)) }
+}
+
+pub spec fn Outlook.is_safe_to_keep_to(self, cap: Cap) -> Bool {
+  any plan: List<Quality> { is_within(plan, cap) and @is_as_safe_as_any(plan) }
 }
 
 // The duration that plans take a chunk to have.
@@ -167,10 +214,13 @@ pub spec fn Outlook.is_prompt(self, quality: Quality) -> Bool {
   }
 }
 
-// No plan stalls for less than the smallest one does, or ends with more in the buffer. Nor can it
-// make up later for a stall at its first chunk.
+// No plan stalls for less than one that's no larger at any chunk, or ends with more in the buffer.
+// Nor can it make up later for a stall at its first chunk.
 pub proof fn smallest_is_safest(outlook: Outlook, least: [Quality], other: [Quality]) {
-  require outlook.is_smallest(least), outlook.starts_plan(other), least.size == other.size
+  require outlook.starts_plan(least), outlook.starts_plan(other), least.size == other.size
+  require every at, quality in least {
+    outlook.chunks[at].sizes[quality] <= outlook.chunks[at].sizes[other[at]]
+  }
 
   claim outlook.stall_of(least) <= outlook.stall_of(other)
   claim outlook.level_after(least) >= outlook.level_after(other)

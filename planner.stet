@@ -1,6 +1,6 @@
 // Compares plans for the next few chunks, and picks the best.
 
-import ./outlook { Outlook, smallest_is_safest }
+import ./outlook { Outlook, is_within, smallest_is_safest }
 import ./stream { Cap, Quality, no_cap }
 import ./throughput { Span }
 
@@ -48,6 +48,10 @@ pub fn best_plan(outlook: Outlook, goals: Goals) -> List<Quality> {
   claim outlook.is_prompt(result[0])
   claim if outlook.buffered == 0s { outlook.is_smallest(result[..1]) }
 
+  // The cap is only passed where it has to be, and never for more bytes.
+  claim if outlook.is_safe_to_keep_to(goals.cap) { is_within(result, goals.cap) }
+  claim outlook.saves_bytes_above(result, goals.cap)
+
   least = least_plan(outlook, goals)
   var best = copy least, best_outcome = judge(outlook, goals, best)
 
@@ -86,7 +90,6 @@ pub fn best_plan(outlook: Outlook, goals: Goals) -> List<Quality> {
         }
 
         outcome = judge(outlook, goals, plan)
-        proof smallest_is_safest(outlook, least, plan)
         if outcome.is_better_than(best_outcome) {
           swap(edit best, edit plan)
           best_outcome = outcome
@@ -95,13 +98,7 @@ pub fn best_plan(outlook: Outlook, goals: Goals) -> List<Quality> {
     }
   }
 
-  prove every other: List<Quality> {
-    if outlook.is_plan(other) { outlook.stall_of(least) <= outlook.stall_of(other) }
-  } by {
-    if outlook.is_plan(other) { smallest_is_safest(outlook, least, other) }
-  }
-
-  proof smallest_is_safest(outlook, least, best)
+  proof smallest_is_safest(outlook, outlook.smallest_plan(goals.cap), best)
   best
 }
 
@@ -110,10 +107,30 @@ pub fn best_plan(outlook: Outlook, goals: Goals) -> List<Quality> {
 fn least_plan(outlook: Outlook, goals: Goals) -> List<Quality> {
   proved require outlook.is_sound()
 
+  claim is_least(outlook, goals, result)
+  claim outlook.is_as_safe_as_any(result) and outlook.saves_bytes_above(result, goals.cap)
+  claim if outlook.is_safe_to_keep_to(goals.cap) { is_within(result, goals.cap) }
+
   least = outlook.smallest_plan(goals.cap)
+  prove every other: List<Quality> {
+    if outlook.is_plan(other) { outlook.stall_of(least) <= outlook.stall_of(other) }
+  } by {
+    if outlook.is_plan(other) { smallest_is_safest(outlook, least, other) }
+  }
+
   if least.all(quality => quality <= goals.cap) { return least }
 
   within = outlook.smallest_plan_within(goals.cap)
+  prove every other: List<Quality> {
+    if outlook.is_plan(other) and is_within(other, goals.cap) {
+      outlook.stall_of(within) <= outlook.stall_of(other)
+    }
+  } by {
+    if outlook.is_plan(other) and is_within(other, goals.cap) {
+      smallest_is_safest(outlook, within, other)
+    }
+  }
+
   is_safer = judge(outlook, goals, least).is_better_than(judge(outlook, goals, within))
   if is_safer { least } else { within }
 }
@@ -121,6 +138,8 @@ fn least_plan(outlook: Outlook, goals: Goals) -> List<Quality> {
 // Whether each quality of a plan that's above the cap is the one that `least` has there.
 fn only_exceeds_with(cap: Cap, least: [Quality], plan: [Quality]) -> Bool {
   proved require least.size == plan.size
+
+  claim result == is_allowed(cap, least, plan)
 
   for at, quality in plan {
     if quality > cap and quality != least[at] { return false }
@@ -133,8 +152,13 @@ fn judge(outlook: Outlook, goals: Goals, plan: [Quality]) -> Outcome {
   proved require outlook.is_sound() and outlook.is_plan(plan)
 
   claim result.stall == outlook.stall_of(plan)
-  claim (result.stall, result.bytes_awaited, result.short_of_reserve, -result.score)
-    == rank_of(outlook, goals, plan)
+  claim (
+    result.stall,
+    result.bytes_awaited,
+    result.chunks_above_cap,
+    result.short_of_reserve,
+    -result.score,
+  ) == rank_of(outlook, goals, plan)
 
   prediction = outlook.predict(plan)
   Outcome {
@@ -184,16 +208,32 @@ pub fn score(outlook: Outlook, goals: Goals, plan: [Quality]) -> i128 {
 // Whether this is the plan that wins among those that are examined.
 pub spec fn is_best(outlook: Outlook, goals: Goals, plan: [Quality]) -> Bool {
   any least: List<Quality> {
-    outlook.is_the_smallest(least)
+    is_least(outlook, goals, least)
       and is_contender(outlook, goals, least, plan)
       and every other: List<Quality> {
         every at in 1..=other.size {
-          if outlook.is_plan(other) and switches_at(other, at) {
+          if outlook.is_plan(other)
+              and switches_at(other, at)
+              and is_allowed(goals.cap, least, other) {
             wins(outlook, goals, least, plan, other)
           }
         }
       }
   }
+}
+
+// Whether this is the smallest plan within the cap, if it's safe to keep to that, or else the
+// smallest of all.
+spec fn is_least(outlook: Outlook, goals: Goals, plan: [Quality]) -> Bool {
+  if outlook.is_safe_to_keep_to(goals.cap) {
+    outlook.is_the_smallest_within(plan, goals.cap)
+  } else {
+    outlook.is_the_smallest(plan, goals.cap)
+  }
+}
+
+spec fn is_allowed(cap: Cap, least: [Quality], plan: [Quality]) -> Bool {
+  every at, quality in plan { quality <= cap or least.get(at) == quality }
 }
 
 // Whether a plan keeps one quality before this position, and one from there on.
@@ -207,6 +247,7 @@ spec fn switches_at(plan: [Quality], position: Int) -> Bool {
 spec fn is_contender(outlook: Outlook, goals: Goals, least: [Quality], plan: [Quality]) -> Bool {
   plan == least
     or (outlook.is_plan(plan)
+      and is_allowed(goals.cap, least, plan)
       and rank_of(outlook, goals, plan) < rank_of(outlook, goals, least)
       and any at in 1..=plan.size { switches_at(plan, at) })
 }
@@ -226,11 +267,12 @@ spec fn wins(
 }
 
 // Lower is better, and each part matters only when those before it are equal.
-spec fn rank_of(outlook: Outlook, goals: Goals, plan: [Quality]) -> (Int, Int, Int, Int) {
+spec fn rank_of(outlook: Outlook, goals: Goals, plan: [Quality]) -> (Int, Int, Int, Int, Int) {
   first_size = outlook.chunks.first()?.sizes.get(plan.first() else 0) else 0
   (
     outlook.stall_of(plan),
     if outlook.buffered == 0s { first_size } else { 0 },
+    plan.count(quality => quality > goals.cap),
     max(goals.reserve.micros() - outlook.level_after(plan), 0),
     -score_of(outlook, goals, plan),
   )
@@ -272,8 +314,13 @@ spec fn is_leading(
 ) -> Bool {
   outlook.is_plan(best)
     and is_contender(outlook, goals, least, best)
-    and (outcome.stall, outcome.bytes_awaited, outcome.short_of_reserve, -outcome.score)
-      == rank_of(outlook, goals, best)
+    and (
+      outcome.stall,
+      outcome.bytes_awaited,
+      outcome.chunks_above_cap,
+      outcome.short_of_reserve,
+      -outcome.score,
+    ) == rank_of(outlook, goals, best)
 }
 
 spec fn wins_up_to(
@@ -289,6 +336,7 @@ spec fn wins_up_to(
     every at in 1..=other.size {
       if outlook.is_plan(other)
           and switches_at(other, at)
+          and is_allowed(goals.cap, least, other)
           and (other[0], other[other.size - 1], at) < (first, second, switch_at) {
         wins(outlook, goals, least, best, other)
       }
