@@ -32,7 +32,8 @@ demo/player.stet has the whole loop, with progress reports and abandoning. To wa
 | Call | What it does |
 |-|-|
 | `start()` | Picks the next chunk's quality, and returns what to fetch, or none at the end. |
-| `start_at(quality)` | The same, at a quality of your own. |
+| `start_at(quality)` | The same, at a quality of your own, which isn't capped. |
+| `set_cap(quality)` | Sets the highest quality to choose from now on. |
 | `report(bytes, elapsed)` | Gives the download's totals so far. Call it on a timer too, so that silence is noticed. |
 | `advice()` | Returns a smaller download to switch to, if there should be one, and both predicted times. |
 | `abandon_if_slow()` | Follows that advice, and returns what to fetch instead, or none to carry on. |
@@ -82,6 +83,29 @@ Any other seek is a jump. Only one unbroken stretch is ever held, so a jump disc
 
 A jump searches from the stream's start, which took about 2 ms for a million chunks.
 
+## Capping the quality
+To save data, call `set_cap` with the highest quality that you want, at any moment. The cap lasts until you change it, through seeks too. A new chooser has none. To lift it, pass the best quality or anything higher. A negative one fails with `:no_such_quality`.
+
+```stet
+var picker = Chooser(List.filled(40, chunk))
+_ = picker.start()
+picker.finish(150_000, 150ms)
+
+picker.set_cap(1)  // The viewer turned on "save data".
+if picker.plan() is some(plan) { Console.print("capped: {plan.qualities}") }
+
+picker.set_cap(2)  // That's the best quality, so this lifts the cap.
+if picker.plan() is some(plan) { Console.print("lifted: {plan.qualities}") }
+```
+```text
+capped: [1, 1, 1, 1, 1]
+lifted: [2, 2, 2, 2, 2]
+```
+
+Plans, requests and replacements keep to the cap and the qualities under it. What's buffered stays, and a running download carries on and is judged as usual, even above the cap. Switches still count from the last chunk that finished, whatever its quality.
+
+There's one exception, which can only arise if a better quality is smaller than a worse one. If every plan within the cap would stall for longer, or would wait for a larger chunk with nothing buffered, the chooser may take a chunk's smallest size from above the cap. That's always fewer bytes than any quality within the cap. So be ready to fetch any quality that you listed, and leave out of `sizes` one that you can't play.
+
 ## How it chooses
 The forecast is the last few downloads' bytes over their time. It's divided by 1 + e, where e is its recent errors as a share of the bytes that arrived.
 
@@ -89,7 +113,7 @@ Errors never take the forecast below the slowest of those downloads. For that li
 
 The chooser can't tell a cache from a fast link, so the forecast straight after a cached chunk may be too high. If you know that a chunk was cached, finish it with no elapsed time, as in `finish(bytes, 0s)`, which keeps it out of the forecast. Don't `report` any time for it first, since a download's totals can't go down.
 
-It examines each plan that switches quality at most once, and the plan that takes every chunk at its smallest. The least stall wins, then the smallest first chunk if nothing is buffered, then the nearest to keeping the reserve, and then the most quality less the cost of switching. Every step of quality counts the same, weighted by the chunk's duration. The work grows as (qualities × horizon)². With 10 qualities, a choice took about 35 µs, and with 100 and a horizon of 50, about 0.3 s.
+It examines each plan that switches quality at most once, and the plan that takes every chunk at its smallest. With a cap, those keep within it, apart from the exception above. The least stall wins, then the smallest first chunk if nothing is buffered, then the fewest chunks above the cap, then the nearest to keeping the reserve, and then the most quality less the cost of switching. Every step of quality counts the same, weighted by the chunk's duration. The work grows as (qualities × horizon)². With 10 qualities, a choice took about 35 µs, and with 100 and a horizon of 50, about 0.3 s.
 
 A download is judged once it has had its grace, and has run for as long as what's left in the buffer. If its own recent throughput says that it will stall, the chooser plans again at that throughput, and advises the new choice if that would finish sooner. That throughput leaves out the wait for the first byte, which is taken to be `restart_delay`.
 
@@ -116,6 +140,12 @@ These hold for any stream, options and calls.
 - Switches are counted from the last chunk that finished, and never from one that was canceled, abandoned or dropped.
 - `start` asks for the smallest size for a stream's first chunk, and whenever nothing is buffered.
 - Plans, including a replacement's, count only the part of a chunk that's from a jump's target on.
+
+**The cap**
+- A plan, including the one behind a request or a replacement, keeps to the cap whenever some plan within it is as safe as any: it stalls no longer, and if nothing is buffered, its first chunk is no larger.
+- A quality above the cap is only planned, chosen by `start` or advised if it's that chunk's smallest size, and is smaller than any within the cap.
+- `set_cap` changes nothing but the cap, so your buffer, forecast and running download stay as they were. No other call changes the cap, and a new chooser has none.
+- The rules about plans and abandoning hold with any cap. So a cap never makes a plan's predicted stall longer, or decides whether there's advice.
 
 **Abandoning**
 - There's advice exactly when a download has run long enough to be judged, is predicted to stall, and has a size that's predicted to finish sooner. `abandon_if_slow` follows that advice, and otherwise changes nothing.
@@ -151,6 +181,7 @@ These hold for any stream, options and calls.
 ## What's only tested
 - That with reports on a timer, a download's recent throughput covers its last half to three quarters, and so forgets a fast start.
 - That on a steady link that answers within `restart_delay`, an abandoned download really was late, and its replacement really is sooner.
+- That a cap at or above the best quality gives exactly the answers of a chooser that never had one, and that a plan that can safely keep to a cap is exactly that of a stream with no higher qualities.
 - The options' defaults, and which failure a refused call gives.
 - That the proofs' arithmetic for stalls and ranking agrees with a model that plays plans out second by second.
 - Whole streams on steady, jittery, collapsing and silent links, all of them simulated.
