@@ -136,14 +136,14 @@ These hold for any stream, options and calls.
 
 **Plans**
 - `start` follows a plan that's predicted to stall no longer than any other choice of qualities for those chunks, examined or not. So if any plan avoids stalling, that one does.
-- That plan is the best of those examined, in the order above. If plans tie, the smallest wins, and then the one with the lower first quality.
+- That plan is the best of those examined, in the order under "How it chooses". A tie goes to the plan that takes every chunk at its smallest, and otherwise to the one with the lower first quality.
 - Switches are counted from the last chunk that finished, and never from one that was canceled, abandoned or dropped.
 - `start` asks for the smallest size for a stream's first chunk, and whenever nothing is buffered.
 - Plans, including a replacement's, count only the part of a chunk that's from a jump's target on.
 
 **The cap**
 - A plan, including the one behind a request or a replacement, keeps to the cap whenever some plan within it is as safe as any: it stalls no longer, and if nothing is buffered, its first chunk is no larger.
-- A quality above the cap is only planned, chosen by `start` or advised if it's that chunk's smallest size, and is smaller than any within the cap.
+- Otherwise any of the plan's chunks may be above the cap, even one that didn't cause the stall. But a quality above it is only ever planned, chosen by `start` or advised if it's that chunk's smallest size, and is smaller than any within the cap.
 - `set_cap` changes nothing but the cap, so your buffer, forecast and running download stay as they were. No other call changes the cap, and a new chooser has none.
 - The rules about plans and abandoning hold with any cap. So a cap never makes a plan's predicted stall longer, or decides whether there's advice.
 
@@ -151,8 +151,8 @@ These hold for any stream, options and calls.
 - There's advice exactly when a download has run long enough to be judged, is predicted to stall, and has a size that's predicted to finish sooner. `abandon_if_slow` follows that advice, and otherwise changes nothing.
 - The replacement is predicted to finish sooner, and the whole of it is smaller than what was left of the listed size. The advice's two times are those predictions, or the longest Duration if they're longer.
 - The replacement begins the best plan at the download's recent throughput, with `restart_delay` taken out of the buffer, and no other plan would stall less. If any size is predicted to arrive in time, so is the replacement. If none is, none would be quicker.
-- A report is kept whenever the download's age has doubled since the last one that was. Recent throughput is the bytes over the time since the last but one of those, or since the start. If no bytes had come by then, no time before the end of `restart_delay` counts.
-- A steady link that answers within `restart_delay` is never given a recent throughput that's under its real rate.
+- Recent throughput is the bytes over the time since the last checkpoint but one, or since the start if there's none. A report becomes a checkpoint when the download's age has doubled since the last checkpoint. If no bytes had come when that stretch began, any of it that's within the download's first `restart_delay` is left out.
+- On a steady link that answers within `restart_delay`, recent throughput is never under the real rate, so long as the bytes that you report grow at exactly that rate.
 
 **The forecast**
 - It's the last `history` downloads' bytes over their time, divided by 1 + e, and rounded down, or the throughput of the slowest of them if that's higher. Until there are any, it's `first_guess`. Every download that ends goes into it, unless it took no time, finished with no bytes or was dropped by a jump.
@@ -168,11 +168,13 @@ These hold for any stream, options and calls.
 - A seek is a jump exactly when you don't hold its target, and otherwise only moves playback. A jump drops a download exactly when it's for another chunk, and otherwise leaves it as it was. The answer says which happened.
 - A call is refused exactly when it's out of turn or out of range, and then changes nothing. Once no chunk is left, `start_at` returns none for any quality.
 - The options that you pass are the ones that all of these rules use, and no call changes them.
-- No call panics, unless it's in one of the two functions that are named below.
+- No call panics, apart from an overflow that would take a plan larger than any memory (see below).
 
 ## Where the proofs stop
 - They're about predictions. A real link can be slower than its forecast, and a heavy stretch beyond the horizon can still stall.
 - A quality that you give `start_at` may stall.
+- `plan` ignores a running download, and plans that chunk as if it hadn't begun. So its first quality and its stall may not be that download's. Use `advice` to judge that.
+- If bytes arrive in bursts, or you count them in large reads, even a steady link can look slower than it is. A download that would have been in time may then be abandoned.
 - A plan, even a replacement's, counts on no more than `max_buffer`, whatever is really buffered.
 - Building `Options` with a value that's outside its type, such as a `horizon` of 0 or a negative time, panics in your own code. Check one that comes from outside first.
 - The guards in `score` and `Outlook.predict`, which add up a plan's quality and its stall, are checked at run time. Overflowing those sums would take a plan that's larger than any memory.
@@ -180,7 +182,7 @@ These hold for any stream, options and calls.
 
 ## What's only tested
 - That with reports on a timer, a download's recent throughput covers its last half to three quarters, and so forgets a fast start.
-- That on a steady link that answers within `restart_delay`, an abandoned download really was late, and its replacement really is sooner.
+- That with exact reports on a steady link that answers within `restart_delay`, an abandoned download really was late, and its replacement really is sooner.
 - That a cap at or above the best quality gives exactly the answers of a chooser that never had one, and that a plan that can safely keep to a cap is exactly that of a stream with no higher qualities.
 - The options' defaults, and which failure a refused call gives.
 - That the proofs' arithmetic for stalls and ranking agrees with a model that plays plans out second by second.
