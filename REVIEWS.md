@@ -46,3 +46,52 @@ sizes" are chunks of 4 s at 150,000, 375,000, 600,000, 1,200,000 and 2,200,000 b
    no advice after ten minutes. The README says so.
 7. **Should obeying `wait` be able to cause a stall?** With 60 s buffered and a chunk that takes
    40 s, `wait` says 30 s, and the plan stalls for 10 s. The README says so.
+
+## 2027-01-07, a second look: whole streams, and other targets
+**No bug was found.** Gaps 8 and 9 come nearest. Each answer in them follows the README's rules, but
+together they keep a stream at its worst quality on a link that could carry its best.
+
+### What was tried
+All of it went through separate programs that import the package.
+- 12,000 random streams of 80 calls each, with numbers of up to 62 bits. Native code, JavaScript and
+  Wasm gave the same answers and messages, and so did a JavaScript release.
+- 1,296 whole streams on steady links, with chunks of 0.5 to 10 s and sizes that vary by up to 60%.
+  One stalled after its first chunk, for 9 ms. One abandoned a download, which really was late.
+- 150 links that vary by up to 25%, none of which stalled, and 2,880 with an outage of 1 or 2 s.
+- Long latencies, wide gaps between sizes, an empty or cached lowest quality, and late calls.
+- The README's other gaps: a heavy stretch past the horizon, a cached chunk's high forecast,
+  `start_at`, starting early, and an option that's outside its type. Each does what it says.
+
+### For the owner to decide
+The numbers go on from the review above, and so do the default options and "the usual sizes".
+
+8. **Should latency be able to hold a fast link at the worst quality?** Take 150 chunks of 4 s with
+   sizes [20,000, 2,200,000], on a link of 100,000,000 bytes a second that answers in 300 ms. The
+   better quality would take 322 ms. All 150 are fetched at quality 0, and the forecast ends at
+   66,622. Closer sizes do it too, with the README's `reserve: 2s, max_buffer: 5s`. Of 200 chunks of
+   500 ms with sizes [20,000, 80,000, 320,000], the first 193 are at quality 0. If I name quality 2
+   for the first one, all the rest are at 2.
+9. **Should the forecast recover when the worst quality is never measured?** Take 150 chunks of the
+   usual sizes, with quality 0 cached, and so finished with `0s` as the README advises. Chunk 4 is
+   the first to be asked for above 0. Cancel it after 1 s with no bytes. The other 146 are then all
+   at quality 0, and the forecast stays at 1, on a link of 1,000,000. Without that cancel, all from
+   chunk 5 on are at 4. An empty worst quality, as in [0, 600,000, 2,200,000], does the same, and
+   there a 40 s outage in mid-stream is enough.
+10. **Should a steady link run the buffer almost dry?** The README says that it can. With the usual
+    sizes, 500,000 bytes a second and 100 ms of latency, it falls to 150 ms every 96 s. So an outage
+    of 1 s, at 108 s, stalls playback for 850 ms, though `reserve` is 10 s. With a cap of 3 it
+    doesn't stall.
+11. **Should a late call about a download that's gone be refused?** Nothing says which download a
+    call is about, and the README doesn't warn of it. In the ticket's "Playing", start chunk 5, seek
+    to 100 s, and start chunk 25. If chunk 5's `finish` then arrives, chunk 25 counts as buffered,
+    though it hasn't come. Or start chunk 5, consume 11 s, report 750,000 bytes at 3.1 s, and
+    abandon it. One late report, of 760,000 at 3.15 s, is taken as the replacement's, whose own
+    `finish(600_000, 2500ms)` is then refused.
+12. **Should a plan keep promising a switch that doesn't come?** Take 150 chunks of 4 s with sizes
+    [150,000, 2,200,000], at 250,000 bytes a second. The plan is [0, 1, 1, 1, 1] for 136 chunks in a
+    row, and each is fetched at 0. That would mislead anyone who shows the plan or prepares by it.
+13. **Should a small step back cost the whole buffer?** The README says that it does. With 30 s
+    buffered, a seek 1 ms back, inside the chunk that's playing, throws all of it away.
+14. **Should `advice` be quick when no size could be sooner?** With 100 qualities and a `horizon` of
+    50, a late download that's already at its smallest took 0.37 s a call, so 10 s of reports took
+    37 s. With 10 qualities it took 5 ms a call, and with 5 and the default `horizon`, 12 µs.
