@@ -746,6 +746,84 @@ test "a replacement is only above the cap if it's smaller, and none within it wo
   expect chooser.abandon_if_slow()?.quality == quality
 }
 
+// Finishes each of these chunks with no time. They have to be asked for at the worst quality.
+fn Chooser.take_from_cache(edit self, first: Size, last: Size) {
+  for chunk in first..=last {
+    expect @start() == Request { chunk, quality: 0, size: 150_000 }
+    @finish(150_000, 0s)
+  }
+}
+
+fn Chooser.cancel_after_silence(edit self) {
+  @report(0, 1s)
+  @consume(1s)
+  @cancel()
+}
+
+// The film's worst quality is cached. The only download to be measured was silent, and chunk 8 is
+// next.
+fn spoiled() -> Chooser {
+  var chooser = Chooser(film())
+  chooser.take_from_cache(0, 3)
+  expect chooser.start() == Request { chunk: 4, quality: 2, size: 600_000 }
+  chooser.cancel_after_silence()
+  expect chooser.throughput() == 1
+  chooser.take_from_cache(4, 7)
+  expect chooser.throughput() == 1
+  chooser
+}
+
+test "a failed download is forgotten after `history` cached chunks" {
+  var chooser = spoiled()
+  chooser.take_from_cache(8, 8)
+  expect chooser.throughput() == 125_000
+  expect chooser.plan() == Plan { qualities: [2, 2, 3, 3, 3], stall: 0s }
+  expect chooser.start() == Request { chunk: 9, quality: 2, size: 600_000 }
+}
+
+test "unmeasured chunks are counted from the last download that went into the forecast" {
+  var chooser = spoiled()
+  _ = chooser.start()
+  chooser.cancel_after_silence()
+  chooser.take_from_cache(8, 11)
+  expect chooser.throughput() == 1
+  chooser.take_from_cache(12, 12)
+  expect chooser.throughput() == 125_000
+}
+
+test "a jump, or a cancel that took no time, leaves the count of unmeasured chunks alone" {
+  var chooser = spoiled()
+  _ = chooser.start()
+  chooser.cancel()
+  _ = chooser.start()
+  chooser.report(0, 1s)
+  expect chooser.seek(100s) == dropped and chooser.throughput() == 1
+  chooser.take_from_cache(25, 25)
+  expect chooser.throughput() == 125_000
+}
+
+test "unmeasured chunks leave a forecast that isn't under first_guess" {
+  var chooser = between_chunks()
+  for _ in 0..6 {
+    _ = chooser.start()
+    chooser.finish(2_200_000, 0s)
+    expect chooser.throughput() == 1_000_000
+  }
+}
+
+test "a slow download is forgotten after `history` empty chunks" {
+  var chooser = Chooser(List.filled(40, Chunk { duration: 4s, sizes: [0, 600_000, 2_200_000] }))
+  _ = chooser.start_at(1)
+  chooser.finish(600_000, 60s)
+  for chunk in 1..=5 {
+    expect chooser.throughput() == 10_000
+    expect chooser.start() == Request { chunk, quality: 0, size: 0 }
+    chooser.finish(0, 50ms)
+  }
+
+  expect chooser.throughput() == 125_000 and chooser.plan()?.qualities == [1, 1, 1, 1, 1]
+}
+
 type Few = Int where 0 <= it <= 3
 data SmallChunk { seconds: Few, megabytes: [Few; 3] }
 
