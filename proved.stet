@@ -71,6 +71,48 @@ pub fn buffer_is_accounted_for(chunks: List<Chunk>, options: Options, calls: [Ca
 
 fn micros_in(chunks: [Chunk]) -> i128 { chunks.sum(chunk => i128(chunk.duration.micros())) }
 
+// Makes any calls at all, and counts the chunks that have finished unmeasured since a download last
+// went into the forecast. Once there are `history` of them, no old download holds the forecast
+// down.
+pub fn forecast_recovers(chunks: List<Chunk>, options: Options, calls: [Call]) -> Bool {
+  claim result
+
+  var picker = Chooser(chunks, options) catch _ { return true }
+  var unmeasured = 0, reported = 0s
+  for call in calls {
+    match call {
+      :start => {
+        _ = picker.start() catch _ { continue }
+        reported = 0s
+      }
+      :start_at(quality) => {
+        _ = picker.start_at(quality) catch _ { continue }
+        reported = 0s
+      }
+      :report(bytes, elapsed) => {
+        picker.report(bytes, elapsed) catch _ { continue }
+        reported = elapsed
+      }
+      :abandon_if_slow => if picker.abandon_if_slow() is not none {
+        (unmeasured, reported) = (0, 0s)
+      }
+      :cancel => {
+        picker.cancel() catch _ { continue }
+        if reported > 0s { unmeasured = 0 }
+      }
+      :finish(bytes, elapsed) => {
+        picker.finish(bytes, elapsed) catch _ { continue }
+        unmeasured = if bytes == 0 or elapsed == 0s { unmeasured + 1 } else { 0 }
+      }
+      :consume(time) => picker.consume(time) catch _ { continue }
+      :seek(target) => _ = picker.seek(target) catch _ { continue }
+      :set_cap(quality) => picker.set_cap(quality) catch _ { continue }
+    }
+  }
+
+  unmeasured < options.history or picker.throughput() >= options.first_guess
+}
+
 // The other claims only cover calls that return. This makes any call of any chooser, and then asks
 // it everything. The two exceptions have sums that could overflow, but only for a plan that's
 // larger than any memory.
