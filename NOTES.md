@@ -39,6 +39,9 @@
 15. Setting a cap never changes my buffer, my forecast or my running download.
 16. With no cap, or one at or above the best quality, my answers are those of a chooser that never
     had one.
+17. Once `history` chunks have finished unmeasured, with no download going into the forecast since
+    the first, my forecast isn't under `first_guess`. A chunk is unmeasured if it finishes with no
+    time or no bytes.
 
 ## Other rules that a user would notice
 - Predictions take playback to run in real time, and to resume as soon as a late chunk arrives. A
@@ -55,6 +58,8 @@
   counts as neither.
 - Canceled and abandoned downloads go into the forecast. One that took no time, or finished with no
   bytes, doesn't, and nor does one that a jump dropped.
+- A download that's canceled with no time, or dropped by a jump, neither counts as an unmeasured
+  chunk nor starts their count again.
 - Throughput is never taken to be under a byte a second. A predicted time that's too long for a
   Duration is shown as the longest one.
 - A download that has had no bytes is never abandoned until `restart_delay` has passed, even if

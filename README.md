@@ -113,6 +113,8 @@ Errors never take the forecast below the slowest of those downloads. For that li
 
 The chooser can't tell a cache from a fast link, so the forecast straight after a cached chunk may be too high. If you know that a chunk was cached, finish it with no elapsed time, as in `finish(bytes, 0s)`, which keeps it out of the forecast. Don't `report` any time for it first, since a download's totals can't go down.
 
+A chunk that finishes with no time or no bytes is unmeasured. If your worst quality is cached or empty, a low forecast would ask for nothing else, and never be corrected. So the chooser counts such chunks since a download last went into the forecast, through seeks too. When that reaches `history`, a forecast that's under `first_guess` forgets all its downloads, as in a new chooser. Any other forecast stays. On a link that really is slower than `first_guess`, this retries a better quality now and then. It can't help if `first_guess` is too low for any better one.
+
 It examines each plan that switches quality at most once, and the plan that takes every chunk at its smallest. With a cap, those keep within it, apart from the exception above. The least stall wins, then the smallest first chunk if nothing is buffered, then the fewest chunks above the cap, then the nearest to keeping the reserve, and then the most quality less the cost of switching. Every step of quality counts the same, weighted by the chunk's duration. The work grows as (qualities × horizon)². With 10 qualities, a choice took about 35 µs, and with 100 and a horizon of 50, about 0.3 s.
 
 A download is judged once it has had its grace, and has run for as long as what's left in the buffer. If its own recent throughput says that it will stall, the chooser plans again at that throughput, and advises the new choice if that would finish sooner. That throughput leaves out the wait for the first byte, which is taken to be `restart_delay`.
@@ -122,7 +124,7 @@ Pass options as in `Chooser(chunks, Options { reserve: 2s, max_buffer: 5s })`. T
 | Option | Default | Meaning |
 |-|-|-|
 | `horizon` | 5 | How many chunks a plan covers. |
-| `history` | 5 | How many downloads the forecast remembers, up to 65,535. |
+| `history` | 5 | How many downloads the forecast remembers, up to 65,535, and how many unmeasured chunks a low one lasts for. |
 | `reserve` | 10s | What a plan should leave in the buffer at its end. It can't be more than `max_buffer`. |
 | `max_buffer` | 30s | The level that you let the buffer drain to before you start a download. |
 | `switch_cost` | 100 | What a switch of one step costs, as a percentage of what that step gains for one chunk. It has to be under 100 × `horizon`. |
@@ -157,6 +159,7 @@ These hold for any stream, options and calls.
 **The forecast**
 - It's the last `history` downloads' bytes over their time, divided by 1 + e, and rounded down, or the throughput of the slowest of them if that's higher. Until there are any, it's `first_guess`. Every download that ends goes into it, unless it took no time, finished with no bytes or was dropped by a jump.
 - A seek never changes it.
+- Once `history` chunks have finished unmeasured, with no download going into it since the first, it isn't under `first_guess`. If it was, the last of those chunks makes it forget all its downloads. No other unmeasured chunk changes what it remembers.
 - It's never lower than the slowest download that it remembers.
 - Errors never raise it: it's at most that average, it's the average if there were no errors, and larger errors for the same downloads never give a higher one. That's about the forecast, and not the next chunk's quality. A lower forecast may lead to a plan that starts higher, as [1, 1, 1, 1, 1] does against [0, 0, 2, 2, 2].
 

@@ -102,6 +102,11 @@ pub type Chooser {
   claim @forecast.has_settings(@options.first_guess, @options.history)
   claim every method { @options == old @options }
 
+  // A forecast can't stay low for want of anything to measure.
+  claim if @forecast.unmeasured == @options.history {
+    @forecast.discounted() >= @options.first_guess
+  }
+
   // A cap lasts until it's changed.
   claim every method except [set_cap] { @cap == old @cap }
 
@@ -130,7 +135,10 @@ pub fn Chooser.new(take chunks: List<Chunk>, options: Options = Options {}) -> C
     result.download is none and result.previous is none and result.cap == no_cap
   }
 
-  claim if succeeds { result.options == options and result.forecast.is_unused() }
+  claim if succeeds {
+    result.options == options and result.forecast.is_unused() and result.forecast.unmeasured == 0
+  }
+
   claim succeeds
     == (are_playable(old chunks)
       and options.reserve <= options.max_buffer
@@ -289,18 +297,22 @@ pub fn Chooser.finish(edit self, bytes: Int, elapsed: Duration) fails Misuse {
     @download is none and @previous == (old @download)?.request.quality
   }
 
-  claim if succeeds and bytes > 0 {
-    @forecast.has_recorded(old @forecast, bytes, elapsed)
-  } else {
-    identical(@forecast, old @forecast)
+  claim if succeeds {
+    if bytes > 0 and elapsed > 0s {
+      @forecast.has_recorded(old @forecast, bytes, elapsed)
+    } else {
+      @forecast.has_counted_unmeasured(old @forecast)
+    }
   }
 
   @report(bytes, elapsed)
   finished = @download.take() else panic("report succeeds only while a download is running")
 
-  // An empty chunk's time is all latency.
-  if bytes > 0 {
+  // An empty chunk's time is all latency, and one that took no time came from a cache.
+  if bytes > 0 and elapsed > 0s {
     @forecast.record(finished.latest.bytes, finished.latest.elapsed)
+  } else {
+    @forecast.count_unmeasured()
   }
 
   @previous = finished.request.quality
@@ -499,6 +511,19 @@ pub spec fn Chooser.is_fetching(self, chunks: [Chunk], request: Request?) -> Boo
 // Whether this chunk is the next, and none of it has been skipped.
 pub spec fn Chooser.needs_all_of(self, chunk: Int) -> Bool {
   @stream.next == chunk and @stream.skipped == 0s
+}
+
+// Whether these are the options, this many unmeasured chunks have been counted, and any running
+// download has this time reported.
+pub spec fn Chooser.has_counted(
+  self,
+  options: Options,
+  unmeasured: Int,
+  reported: Duration,
+) -> Bool {
+  @options == options
+    and @forecast.unmeasured == min(unmeasured, options.history)
+    and if @download is some(running) { running.latest.elapsed == reported }
 }
 
 spec fn Chooser.can_report(self, bytes: Int, elapsed: Duration) -> Bool {

@@ -14,11 +14,17 @@ type Sample { bytes: ByteCount, elapsed: Duration, throughput: Throughput, error
   where elapsed > 0s, 0 <= error <= largest_error
   claim @throughput == rate_of(@bytes, @elapsed.micros())
 
-pub type Forecast { first_guess: Throughput, history: History, samples: List<Sample> = [] }
-  where samples.size <= history
+pub type Forecast {
+  first_guess: Throughput,
+  history: History,
+  samples: List<Sample> = [],
+
+  // How many chunks have finished unmeasured since the last sample. It stops at `history`.
+  pub readonly unmeasured: Size = 0,
+} where samples.size <= history, unmeasured <= history
 
 pub fn Forecast.new(first_guess: Throughput, history: History) -> Forecast {
-  claim result.is_unused() and result.has_settings(first_guess, history)
+  claim result.is_unused() and result.unmeasured == 0 and result.has_settings(first_guess, history)
 
   Forecast { first_guess, history }
 }
@@ -73,13 +79,24 @@ fn Forecast.slowest(self) -> Throughput {
 pub fn Forecast.record(edit self, bytes: ByteCount, elapsed: Span) {
   claim @has_recorded(old self, bytes, elapsed)
 
-  // What took no time came from a cache, and says nothing about the link.
+  // What took no time says nothing about the link.
   if elapsed == 0s { return }
 
   // The first guess wasn't a forecast, so it isn't held against the ones that follow.
   error = if @samples.is_empty() { 0 } else { (bytes_in(elapsed, @expected()) - bytes).abs() }
   if @samples.size == @history { _ = @samples.remove(0) }
   @samples.push(Sample { bytes, elapsed, throughput: measure(bytes, elapsed.micros()), error })
+  @unmeasured = 0
+}
+
+// Counts a chunk that finished with no time or no bytes. A low forecast may only ever ask for such
+// chunks, and then nothing would correct it. So it's forgotten after `history` of them.
+pub fn Forecast.count_unmeasured(edit self) {
+  claim @has_counted_unmeasured(old self)
+
+  if @unmeasured == @history { return }
+  if @unmeasured + 1 == @history and @discounted() < @first_guess { @samples.clear() }
+  @unmeasured += 1
 }
 
 fn Forecast.total_bytes(self) -> i128 { @samples.sum(sample => i128(sample.bytes)) }
@@ -112,9 +129,22 @@ pub spec fn Forecast.has_recorded(self, before: Forecast, bytes: Int, elapsed: D
   @has_settings(before.first_guess, before.history)
     and @samples.size == min(before.samples.size + 1, @history)
     and @samples[..@samples.size - 1] == before.samples.last_items(@samples.size - 1)
+    and @unmeasured == 0
     and newest.bytes == bytes
     and newest.elapsed == elapsed
     and newest.error == if before.is_unused() { 0 } else { max(foreseen - bytes, bytes - foreseen) }
+}
+
+// Whether this is `before` with one more unmeasured chunk, and with the same downloads, unless that
+// one is the last of `history` and the forecast was under the first guess.
+pub spec fn Forecast.has_counted_unmeasured(self, before: Forecast) -> Bool {
+  @has_settings(before.first_guess, before.history)
+    and @unmeasured == min(before.unmeasured + 1, @history)
+    and if before.unmeasured + 1 == @history and before.discounted() < @first_guess {
+      @is_unused()
+    } else {
+      @samples == before.samples
+    }
 }
 
 // Downloads that each reach a rate reach it together, so the slowest is never above the average.

@@ -49,6 +49,18 @@ test "a dead link has the lowest throughput" {
   expect after([(1_000, 1s), (0, 5s)], history: 1).discounted() == 1
 }
 
+test "after `history` unmeasured chunks, just a forecast that's under the first guess is forgotten" {
+  // The last of these averages 100, and is only under the first guess once it's discounted.
+  (first, second, kept) = each((76, 76, false), (77, 77, true), (78, 78, true), (150, 50, false))
+  var forecast = after([(first, 1s), (second, 1s)], history: 2)
+  before = forecast.discounted()
+  forecast.count_unmeasured()
+  expect forecast.discounted() == before
+  forecast.count_unmeasured()
+  expect forecast.samples.size == if kept { 2 } else { 0 }
+  expect forecast.discounted() == if kept { before } else { 77 }
+}
+
 test "the largest numbers don't overflow" {
   var forecast = after([(Int.max_value(), 1us)])
   expect forecast.discounted() == Int.max_value()

@@ -80,6 +80,8 @@ pub fn forecast_recovers(chunks: List<Chunk>, options: Options, calls: [Call]) -
   var picker = Chooser(chunks, options) catch _ { return true }
   var unmeasured = 0, reported = 0s
   for call in calls {
+    invariant picker.has_counted(options, unmeasured, reported)
+
     match call {
       :start => {
         _ = picker.start() catch _ { continue }
