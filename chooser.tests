@@ -824,6 +824,58 @@ test "a slow download is forgotten after `history` empty chunks" {
   expect chooser.throughput() == 125_000 and chooser.plan()?.qualities == [1, 1, 1, 1, 1]
 }
 
+// Has asked for the first chunk of a stream whose worst quality is tiny, on a link that answers
+// late.
+fn far_away() -> Chooser {
+  chunks = List.filled(40, Chunk { duration: 4s, sizes: [20_000, 2_200_000] })
+  var chooser = Chooser(chunks, Options { restart_delay: 300ms })
+  _ = chooser.start()
+  chooser
+}
+
+test "a wait is left out of the forecast, and added to a plan" {
+  var chooser = far_away()
+  chooser.report(0, 300ms)
+  chooser.finish(20_000, 300_200us)
+  expect chooser.throughput() == 100_000_000
+  expect chooser.plan() == Plan { qualities: [1, 1, 1, 1, 1], stall: 0s }
+  _ = chooser.seek(100s)
+  expect chooser.plan() == Plan { qualities: [0, 1, 1, 1, 1], stall: 300_200us }
+}
+
+test "a silence that isn't reported is taken for a slow link" {
+  var chooser = far_away()
+  chooser.finish(20_000, 300_200us)
+  expect chooser.throughput() == 66_622 and chooser.plan()?.qualities == [0, 0, 0, 0, 0]
+  _ = chooser.seek(100s)
+  expect chooser.plan()?.qualities == [0, 0, 0, 0, 0]
+}
+
+test "a wait is at most restart_delay, and a plan adds the longest that's remembered" {
+  var chooser = Chooser(film())
+  _ = chooser.start()
+  chooser.report(0, 1.5s)
+  chooser.finish(150_000, 1.6s)
+  expect chooser.throughput() == 100_000
+
+  _ = chooser.start_at(0)
+  chooser.report(0, 40ms)
+  chooser.finish(150_000, 1.54s)
+  expect chooser.throughput() == 100_000
+  _ = chooser.seek(100s)
+  expect chooser.plan() == Plan { qualities: [0, 0, 0, 0, 0], stall: 1.6s }
+}
+
+test "a wait is never a download's whole time" {
+  var chooser = Chooser(film())
+  _ = chooser.start()
+  chooser.report(0, 80ms)
+  chooser.finish(150_000, 80ms)
+  expect chooser.throughput() == 1_875_000
+  _ = chooser.seek(100s)
+  expect chooser.plan()?.stall == 80ms
+}
+
 type Few = Int where 0 <= it <= 3
 data SmallChunk { seconds: Few, megabytes: [Few; 3] }
 
