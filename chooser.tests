@@ -480,6 +480,36 @@ test "on a steady link, advice is right about what would really happen" (
   }
 }
 
+// Downloads of any size show what the link can carry, and those that end early do too.
+test "on a steady link whose silence is reported, the forecast and a plan's stall are the real ones" (
+  link: SteadyLink,
+  kilobytes: [u8; 3],
+  downloads: List<(u8, Bool)>,
+) {
+  wait = link.wait_ticks * tick
+  sizes = kilobytes.map(size => Int(size) * 1_000)
+  chunks = List.filled(downloads.size + 3, Chunk { duration: 1s, sizes })
+  var chooser = Chooser(chunks, Options { restart_delay: wait + link.spare_ticks * tick })
+  for (ticks, is_canceled) in downloads {
+    (bytes, elapsed) = ((Int(ticks) + 1) * 1_000, wait + tick + ticks * tick)
+    _ = chooser.start()
+    chooser.report(0, wait)
+    chooser.report(bytes, elapsed)
+    if is_canceled { chooser.cancel() } else { chooser.finish(bytes, elapsed) }
+    expect chooser.throughput() == 100_000
+
+    plan = chooser.plan() else panic("three chunks are left")
+    var buffered = chooser.buffered(), stall = 0s
+    for quality in plan.qualities {
+      left = min(buffered, 30s) - wait - sizes[quality] / 1_000 * tick
+      stall += max(0s - left, 0s)
+      buffered = max(left, 0s) + 1s
+    }
+
+    expect plan.stall == stall
+  }
+}
+
 const moved = Seek { jumped: false, dropped_download: false }
 const jumped = Seek { jumped: true, dropped_download: false }
 const dropped = Seek { jumped: true, dropped_download: true }
