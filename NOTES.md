@@ -27,7 +27,8 @@
    smallest size, unless I name a quality.
 9. Part of a chunk doesn't count as downloaded. A chunk's time is buffered when I say that its
    download has finished. If I jumped into it, that's only its time from the target on.
-10. My forecast is never lower than the slowest download that it remembers.
+10. My forecast is never lower than the slowest download that it remembers. Here and in rule 4, a
+    download's time leaves out its wait.
 11. After any seek, what's buffered and the chunks that I'm then asked for cover the stream from the
     target to its end, in order, with no gap and no time counted twice.
 12. A seek never changes my forecast.
@@ -63,7 +64,9 @@
 - Throughput is never taken to be under a byte a second. A predicted time that's too long for a
   Duration is shown as the longest one.
 - A download that has had no bytes is never abandoned until `restart_delay` has passed, even if
-  `grace` is shorter. The forecast does count that wait, since each new download will have one.
+  `grace` is shorter.
+- A canceled or abandoned download has a wait like any other, if some bytes came. A plan adds the
+  wait to an empty chunk too. A forecast that forgets its downloads forgets their waits.
 - A download that `start_at` began can be advised against like any other.
 - Playback has stood at a seek's target, even if I play nothing there. So a seek forward within my
   buffer lets go of all that's more than `keep_behind` before it.

@@ -34,7 +34,7 @@ demo/player.stet has the whole loop, with progress reports and abandoning. To wa
 | `start()` | Picks the next chunk's quality, and returns what to fetch, or none at the end. |
 | `start_at(quality)` | The same, at a quality of your own, which isn't capped. |
 | `set_cap(quality)` | Sets the highest quality to choose from now on. |
-| `report(bytes, elapsed)` | Gives the download's totals so far. Call it on a timer too, so that silence is noticed. |
+| `report(bytes, elapsed)` | Gives the download's totals so far. Call it on a timer too, so that silence and latency are noticed. |
 | `advice()` | Returns a smaller download to switch to, if there should be one, and both predicted times. |
 | `abandon_if_slow()` | Follows that advice, and returns what to fetch instead, or none to carry on. |
 | `finish(bytes, elapsed)` | Gives the final totals, and buffers the chunk. |
@@ -109,7 +109,9 @@ There's one exception, which can only arise if a better quality is smaller than 
 ## How it chooses
 The forecast is the last few downloads' bytes over their time. It's divided by 1 + e, where e is its recent errors as a share of the bytes that arrived.
 
-Errors never take the forecast below the slowest of those downloads. For that limit, a download's throughput is its bytes over its whole time, in bytes a second, rounded down, and at least 1. Canceled and abandoned downloads count, so one that was silent sets the limit at 1. One that has been forgotten sets none, and nor does `first_guess`.
+Latency is kept apart from throughput. A download's wait is the time of its last report with no bytes, but at most `restart_delay`. It has none if there was no such report, if it ends with no bytes, or if the wait would be its whole time. The forecast takes each download's time less its wait, and a plan adds the longest wait of the remembered downloads to each chunk's predicted time. So latency is seen only if you report the silence, and only up to `restart_delay`. The rest is taken for a slow link.
+
+Errors never take the forecast below the slowest of those downloads. For that limit, a download's throughput is its bytes over its time less its wait, in bytes a second, rounded down, and at least 1. Canceled and abandoned downloads count, so one that was silent sets the limit at 1. One that has been forgotten sets none, and nor does `first_guess`.
 
 The chooser can't tell a cache from a fast link, so the forecast straight after a cached chunk may be too high. If you know that a chunk was cached, finish it with no elapsed time, as in `finish(bytes, 0s)`, which keeps it out of the forecast. Don't `report` any time for it first, since a download's totals can't go down.
 
@@ -117,7 +119,7 @@ A chunk that finishes with no time or no bytes is unmeasured. If your worst qual
 
 It examines each plan that switches quality at most once, and the plan that takes every chunk at its smallest. With a cap, those keep within it, apart from the exception above. The least stall wins, then the smallest first chunk if nothing is buffered, then the fewest chunks above the cap, then the nearest to keeping the reserve, and then the most quality less the cost of switching. Every step of quality counts the same, weighted by the chunk's duration. The work grows as (qualities × horizon)². With 10 qualities, a choice took about 35 µs, and with 100 and a horizon of 50, about 0.3 s.
 
-A download is judged once it has had its grace, and has run for as long as what's left in the buffer. If its own recent throughput says that it will stall, the chooser plans again at that throughput, and advises the new choice if that would finish sooner. That throughput leaves out the wait for the first byte, which is taken to be `restart_delay`.
+A download is judged once it has had its grace, and has run for as long as what's left in the buffer. If its own recent throughput says that it will stall, the chooser plans again at that throughput, and advises the new choice if that would finish sooner. That throughput leaves out the wait for the first byte, which is taken to be `restart_delay`. Neither advice nor the plan behind it uses the remembered waits.
 
 Pass options as in `Chooser(chunks, Options { reserve: 2s, max_buffer: 5s })`. The defaults suit video.
 
@@ -130,7 +132,7 @@ Pass options as in `Chooser(chunks, Options { reserve: 2s, max_buffer: 5s })`. T
 | `switch_cost` | 100 | What a switch of one step costs, as a percentage of what that step gains for one chunk. It has to be under 100 × `horizon`. |
 | `first_guess` | 125,000 | The bytes per second to assume until some have been measured. |
 | `grace` | 500ms | How long a download runs before it can be judged. |
-| `restart_delay` | 100ms | How long a download or its replacement takes to begin arriving. |
+| `restart_delay` | 100ms | How long a download or its replacement takes to begin arriving, and the most of a silence that's taken for latency. |
 | `keep_behind` | 0s | How much played time you keep, and can seek back into. It doesn't count toward `max_buffer`. |
 
 ## What's proved
@@ -142,6 +144,7 @@ These hold for any stream, options and calls.
 - Switches are counted from the last chunk that finished, and never from one that was canceled, abandoned or dropped.
 - `start` asks for the smallest size for a stream's first chunk, and whenever nothing is buffered.
 - Plans, including a replacement's, count only the part of a chunk that's from a jump's target on.
+- A plan adds the longest wait of the remembered downloads to each chunk's predicted time. A replacement's plan adds none.
 
 **The cap**
 - A plan, including the one behind a request or a replacement, keeps to the cap whenever some plan within it is as safe as any: it stalls no longer, and if nothing is buffered, its first chunk is no larger.
@@ -157,7 +160,8 @@ These hold for any stream, options and calls.
 - On a steady link that answers within `restart_delay`, recent throughput is never under the real rate, so long as the bytes that you report grow at exactly that rate.
 
 **The forecast**
-- It's the last `history` downloads' bytes over their time, divided by 1 + e, and rounded down, or the throughput of the slowest of them if that's higher. Until there are any, it's `first_guess`. Every download that ends goes into it, unless it took no time, finished with no bytes or was dropped by a jump.
+- It's the last `history` downloads' bytes over their time, divided by 1 + e, and rounded down, or the throughput of the slowest of them if that's higher. While it remembers none, it's `first_guess`. Every download that ends goes into it, unless it took no time, finished with no bytes or was dropped by a jump.
+- For the average, the errors and the slowest alike, a download's time leaves out its wait, as "How it chooses" defines that.
 - A seek never changes it.
 - Once `history` chunks have finished unmeasured, with no download going into it since the first, it isn't under `first_guess`. If it was, the last of those chunks makes it forget all its downloads. No other unmeasured chunk changes what it remembers.
 - It's never lower than the slowest download that it remembers.
@@ -186,6 +190,7 @@ These hold for any stream, options and calls.
 ## What's only tested
 - That with reports on a timer, a download's recent throughput covers its last half to three quarters, and so forgets a fast start.
 - That with exact reports on a steady link that answers within `restart_delay`, an abandoned download really was late, and its replacement really is sooner.
+- That on a steady link whose silence is reported up to its first byte, and lasts no longer than `restart_delay`, the forecast is the real rate, and a plan's stall is the real one.
 - That a cap at or above the best quality gives exactly the answers of a chooser that never had one, and that a plan that can safely keep to a cap is exactly that of a stream with no higher qualities.
 - The options' defaults, and which failure a refused call gives.
 - That the proofs' arithmetic for stalls and ranking agrees with a model that plays plans out second by second.

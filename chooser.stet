@@ -49,6 +49,7 @@ pub data Options {
   grace: Span = 500ms,
 
   // How long a download or its replacement takes to begin arriving, which is about one round trip.
+  // Up to this much of a silence that's reported is taken for latency, and not for a slow link.
   restart_delay: Span = 100ms,
 
   // How much played time the caller keeps, and can seek back into. It doesn't count toward
@@ -273,6 +274,7 @@ pub fn Chooser.report(edit self, bytes: Int, elapsed: Duration) fails Misuse {
       and old @download is some(before)
       and running.request == before.request
       and running.follows(before)
+      and running.silence == if bytes == 0 { elapsed } else { before.silence }
   }
 
   claim if fails { identical(self, old self) }
@@ -299,7 +301,7 @@ pub fn Chooser.finish(edit self, bytes: Int, elapsed: Duration) fails Misuse {
 
   claim if succeeds {
     if bytes > 0 and elapsed > 0s {
-      @forecast.has_recorded(old @forecast, bytes, elapsed)
+      @has_measured(old self, bytes, elapsed)
     } else {
       @forecast.has_counted_unmeasured(old @forecast)
     }
@@ -310,7 +312,7 @@ pub fn Chooser.finish(edit self, bytes: Int, elapsed: Duration) fails Misuse {
 
   // An empty chunk's time is all latency, and one that took no time came from a cache.
   if bytes > 0 and elapsed > 0s {
-    @forecast.record(finished.latest.bytes, finished.latest.elapsed)
+    @forecast.record(bytes, elapsed, finished.wait(@options.restart_delay))
   } else {
     @forecast.count_unmeasured()
   }
@@ -328,7 +330,8 @@ pub fn Chooser.cancel(edit self) fails Misuse {
   claim if succeeds { @has_measured_download_of(old self) }
 
   canceled = @download.take() else fail :not_downloading
-  @forecast.record(canceled.latest.bytes, canceled.latest.elapsed)
+  wait = canceled.wait(@options.restart_delay)
+  @forecast.record(canceled.latest.bytes, canceled.latest.elapsed, wait)
 }
 
 // Returns advice to abandon the running download, or none if it's best left alone or there isn't
@@ -356,7 +359,14 @@ pub fn Chooser.advice(self) -> Advice? {
   time_left = transfer_micros(running.bytes_left(), recent)
   if time_left <= @buffered().micros() { return none }
 
-  slowed = Outlook { ..@outlook(), throughput: recent, buffered: max(@buffered() - delay, 0s) }
+  // The replacement's wait is the delay, which comes out of the buffer.
+  slowed = Outlook {
+    ..@outlook(),
+    throughput: recent,
+    buffered: max(@buffered() - delay, 0s),
+    wait: 0s,
+  }
+
   replacement = @request_at(best_plan(slowed, @goals())[0])
   new_time = transfer_micros(replacement.size, recent) + delay.micros()
   if new_time >= time_left { return none }
@@ -455,7 +465,7 @@ fn Chooser.outlook(self) -> Outlook {
   claim result.chunks
     == @stream.chunks[@stream.next..min(@stream.next + @options.horizon, @stream.chunks.size)]
   claim result.buffered == @buffered() and result.max_buffer == @options.max_buffer
-  claim result.throughput == @forecast.discounted()
+  claim result.throughput == @forecast.discounted() and result.wait == @forecast.longest_wait()
   claim result.skipped.micros()
     == @downloaded().micros() - total_micros(@stream.chunks[..@stream.next])
 
@@ -465,6 +475,7 @@ fn Chooser.outlook(self) -> Outlook {
     buffered: @buffered(),
     max_buffer: @options.max_buffer,
     skipped: @stream.skipped,
+    wait: @forecast.longest_wait(),
   }
 }
 
@@ -539,7 +550,16 @@ spec fn Chooser.has_just_begun(self, request: Request?) -> Bool {
 // Whether the forecast has taken in what was reported of the download that `before` was running.
 spec fn Chooser.has_measured_download_of(self, before: Chooser) -> Bool {
   dropped = before.download else return false
-  @forecast.has_recorded(before.forecast, dropped.latest.bytes, dropped.latest.elapsed)
+  @has_measured(before, dropped.latest.bytes, dropped.latest.elapsed)
+}
+
+// Whether the forecast has taken in the download that `before` was running, with these final
+// totals and its wait.
+spec fn Chooser.has_measured(self, before: Chooser, bytes: Int, elapsed: Duration) -> Bool {
+  ended = before.download else return false
+  latency = min(ended.silence, @options.restart_delay)
+  wait = if bytes > 0 and latency < elapsed { latency } else { 0s }
+  @forecast.has_recorded(before.forecast, bytes, elapsed, wait)
 }
 
 // Whether a request is for the chunk that the buffer needs next, at one of its sizes.
@@ -606,7 +626,7 @@ spec fn Chooser.begins_best_plan(self, replacement: Request) -> Bool {
     0s
   }
 
-  ahead = Outlook { ..@outlook(), throughput: rate, buffered: left }
+  ahead = Outlook { ..@outlook(), throughput: rate, buffered: left, wait: 0s }
   any plan: List<Quality> {
     plan.first() == replacement.quality
       and ahead.is_safest(plan)

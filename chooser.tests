@@ -906,6 +906,23 @@ test "a wait is never a download's whole time" {
   expect chooser.plan()?.stall == 80ms
 }
 
+test "an abandoned download has a wait if any bytes came, and its replacement's plan has none" {
+  // At 100 kB a second, the middle size is in time with its delay, but not with a wait as well.
+  (bytes, forecast, stall) = each((400_000, 100_000, 1.1s), (0, 1, 100_000s))
+  chunks = [4.1s, 2s, 2s].map(duration => Chunk { duration, sizes: [100_000, 400_000, 4_000_000] })
+  var chooser = Chooser(chunks, Options { history: 1, horizon: 1, switch_cost: 0, reserve: 0s })
+  _ = chooser.start_at(2)
+  chooser.report(0, 100ms)
+  chooser.finish(4_000_000, 1s)
+
+  _ = chooser.start_at(2)
+  chooser.report(0, 100ms)
+  chooser.report(bytes, 4.1s)
+  expect chooser.abandon_if_slow()?.quality == if bytes > 0 { 1 } else { 0 }
+  chooser.consume(4.1s)
+  expect chooser.throughput() == forecast and chooser.plan()?.stall == stall
+}
+
 type Few = Int where 0 <= it <= 3
 data SmallChunk { seconds: Few, megabytes: [Few; 3] }
 

@@ -14,11 +14,15 @@ pub type Download {
   pub readonly request: Request,
   pub readonly latest: Progress = Progress {},
 
+  // The time of the last report with no bytes, or zero if there was none.
+  pub readonly silence: Span = 0s,
+
   // Two earlier reports, which move up each time that the download's age doubles. So the time since
   // `older` is always at least the later half of the download, and no list of reports is needed.
   older: Progress = Progress {},
   newer: Progress = Progress {},
 }
+  claim @silence <= @latest.elapsed
   claim @older.bytes <= @newer.bytes <= @latest.bytes
   claim @older.elapsed <= @newer.elapsed <= @latest.elapsed
   claim 2 * @older.elapsed.micros() <= @newer.elapsed.micros()
@@ -34,12 +38,21 @@ pub fn Download.report(edit self, bytes: ByteCount, elapsed: Span) {
   require bytes >= @latest.bytes, elapsed >= @latest.elapsed
 
   claim @request == old @request and @latest.bytes == bytes and @latest.elapsed == elapsed
+  claim @silence == if bytes == 0 { elapsed } else { old @silence }
 
   // Throughput is only ever measured from the start, or from something that was reported.
   claim @follows(old self)
 
   @latest = Progress { bytes, elapsed }
+  if bytes == 0 { @silence = elapsed }
   if elapsed - @newer.elapsed >= @newer.elapsed { (@older, @newer) = (@newer, @latest) }
+}
+
+// How much of an ended download's time was latency. A silence that's longer than `delay`, or that
+// no bytes came after, is the link's fault, and has to count against its throughput.
+pub fn Download.wait(self, delay: Span) -> Span {
+  wait = min(@silence, delay)
+  if @latest.bytes == 0 or wait == @latest.elapsed { 0s } else { wait }
 }
 
 // The throughput of the download's later part, or none if there's no time to measure yet. An

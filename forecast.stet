@@ -8,9 +8,10 @@ pub type History = Int where 1 <= it <= 65_535
 // More bytes than the fastest link could carry in the longest time.
 const largest_error = i128(1) << 104
 
+// `elapsed` leaves out `wait`, which is the latency before the bytes began to arrive.
 // `error` is how far `bytes` was from what the forecast had expected in that time, either way.
 // `throughput` is kept so that a long history isn't divided out again for every forecast.
-type Sample { bytes: ByteCount, elapsed: Duration, throughput: Throughput, error: i128 }
+type Sample { bytes: ByteCount, elapsed: Duration, wait: Span, throughput: Throughput, error: i128 }
   where elapsed > 0s, 0 <= error <= largest_error
   claim @throughput == rate_of(@bytes, @elapsed.micros())
 
@@ -76,16 +77,30 @@ fn Forecast.slowest(self) -> Throughput {
   slowest.throughput
 }
 
-pub fn Forecast.record(edit self, bytes: ByteCount, elapsed: Span) {
-  claim @has_recorded(old self, bytes, elapsed)
+// The longest wait of the downloads that are remembered, or zero if there are none.
+pub fn Forecast.longest_wait(self) -> Span {
+  claim every sample in @samples { sample.wait <= result }
+  claim result == 0s or any sample in @samples { result == sample.wait }
+
+  @samples.max_by(sample => sample.wait)?.wait else 0s
+}
+
+// Takes in a download's totals. Its throughput is measured over its time less its wait.
+pub fn Forecast.record(edit self, bytes: ByteCount, elapsed: Span, wait: Span = 0s) {
+  proved require wait == 0s or wait < elapsed
+
+  claim @has_recorded(old self, bytes, elapsed, wait)
 
   // What took no time says nothing about the link.
   if elapsed == 0s { return }
 
+  time = elapsed - wait
+
   // The first guess wasn't a forecast, so it isn't held against the ones that follow.
-  error = if @samples.is_empty() { 0 } else { (bytes_in(elapsed, @expected()) - bytes).abs() }
+  error = if @samples.is_empty() { 0 } else { (bytes_in(time, @expected()) - bytes).abs() }
   if @samples.size == @history { _ = @samples.remove(0) }
-  @samples.push(Sample { bytes, elapsed, throughput: measure(bytes, elapsed.micros()), error })
+  throughput = measure(bytes, time.micros())
+  @samples.push(Sample { bytes, elapsed: time, wait, throughput, error })
   @unmeasured = 0
 }
 
@@ -122,16 +137,24 @@ pub spec fn Forecast.is_under_every_download(self, rate: Int) -> Bool {
 }
 
 // Whether this is `before` with one more download, and no more than `history` in all.
-pub spec fn Forecast.has_recorded(self, before: Forecast, bytes: Int, elapsed: Duration) -> Bool {
+pub spec fn Forecast.has_recorded(
+  self,
+  before: Forecast,
+  bytes: Int,
+  elapsed: Duration,
+  wait: Duration,
+) -> Bool {
   if elapsed == 0s { return identical(self, before) }
   newest = @samples.last() else return false
-  foreseen = (before.average() * elapsed.micros()).floor_div(micros_per_second)
+  micros = elapsed.micros() - wait.micros()
+  foreseen = (before.average() * micros).floor_div(micros_per_second)
   @has_settings(before.first_guess, before.history)
     and @samples.size == min(before.samples.size + 1, @history)
     and @samples[..@samples.size - 1] == before.samples.last_items(@samples.size - 1)
     and @unmeasured == 0
     and newest.bytes == bytes
-    and newest.elapsed == elapsed
+    and newest.elapsed.micros() == micros
+    and newest.wait == wait
     and newest.error == if before.is_unused() { 0 } else { max(foreseen - bytes, bytes - foreseen) }
 }
 

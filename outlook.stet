@@ -14,6 +14,9 @@ pub data Outlook {
 
   // How much of the first chunk a jump has passed over. It's fetched, but never buffered.
   skipped: Span = 0s,
+
+  // How long each download takes to begin arriving, on top of the time that its bytes take.
+  wait: Span = 0s,
 }
 
 // Both are in microseconds: the total time with an empty buffer, and what's buffered at the end.
@@ -28,8 +31,8 @@ pub fn Outlook.predict(self, qualities: [Quality]) -> Prediction {
   for at, quality in qualities {
     invariant stall == @stall_of(qualities[..at]) and buffered == @level_after(qualities[..at])
 
-    chunk = @chunks[at]
-    left = min(buffered, @max_buffer.micros()) - transfer_micros(chunk.sizes[quality], @throughput)
+    time = @wait.micros() + transfer_micros(@chunks[at].sizes[quality], @throughput)
+    left = min(buffered, @max_buffer.micros()) - time
     stall += max(-left, 0)
     buffered = max(left, 0) + @micros_gained(at)
   }
@@ -174,13 +177,18 @@ pub spec fn Outlook.duration_of(self, at: Int) -> Int {
   if at == 0 { chunk.duration.micros() - @skipped.micros() } else { chunk.duration.micros() }
 }
 
+// The time that plans take a download of this size to need.
+spec fn Outlook.time_for(self, size: Int) -> Int {
+  @wait.micros() + micros_to_fetch(size, @throughput)
+}
+
 // What's in the buffer just before the last of these chunks arrives. If it's negative, the buffer
 // has been empty for that long.
 pub spec fn Outlook.slack_of(self, qualities: [Quality], level_before: Int) -> Int {
   quality = qualities.last() else return 0
   chunk = @chunks.get(qualities.size - 1) else return 0
   size = chunk.sizes.get(quality) else return 0
-  min(level_before, @max_buffer.micros()) - micros_to_fetch(size, @throughput)
+  min(level_before, @max_buffer.micros()) - @time_for(size)
 }
 
 pub spec fn Outlook.level_after(self, qualities: [Quality]) -> Int {
@@ -209,8 +217,7 @@ pub spec fn Outlook.is_prompt(self, quality: Quality) -> Bool {
   chunk = @chunks.first() else return false
   chosen = chunk.sizes.get(quality) else return false
   every size in chunk.sizes {
-    micros_to_fetch(chosen, @throughput)
-      <= max(min(@buffered, @max_buffer).micros(), micros_to_fetch(size, @throughput))
+    @time_for(chosen) <= max(min(@buffered, @max_buffer).micros(), @time_for(size))
   }
 }
 

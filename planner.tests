@@ -101,8 +101,13 @@ test "the only safe plan within the cap is found, even if it switches at every c
 type Small = Int where 0 <= it <= 6
 data SmallChunk { seconds: Small, sizes: [Small; 3] }
 
-data World { chunks: List<SmallChunk>, buffered: Small, max_buffer: Small, reserve: Small }
-  where 1 <= chunks.size <= 4
+data World {
+  chunks: List<SmallChunk>,
+  buffered: Small,
+  max_buffer: Small,
+  reserve: Small,
+  wait: Small,
+} where 1 <= chunks.size <= 4
 
 fn World.listed(self) -> List<Chunk> {
   @chunks.map(chunk => Chunk {
@@ -111,12 +116,22 @@ fn World.listed(self) -> List<Chunk> {
   })
 }
 
+fn World.outlook(self, chunks: [Chunk]) -> Outlook {
+  Outlook {
+    chunks,
+    throughput: 1,
+    buffered: @buffered * 1s,
+    max_buffer: @max_buffer * 1s,
+    wait: @wait * 1s,
+  }
+}
+
 // Lower is better.
 fn World.rank(self, plan: [Quality], previous: Quality?, switch_cost: u8) -> (Int, Int, Int) {
   var buffered: Int = @buffered, stall = 0, detail = 0
   for at, chunk in @chunks {
     while buffered > @max_buffer { buffered -= 1 }
-    for _ in 0..chunk.sizes[plan[at]] {
+    for _ in 0..@wait + chunk.sizes[plan[at]] {
       if buffered == 0 { stall += 1 } else { buffered -= 1 }
     }
 
@@ -133,8 +148,7 @@ fn World.rank(self, plan: [Quality], previous: Quality?, switch_cost: u8) -> (In
 test "no plan stalls less, and none with one switch is better" (world: World, switch_cost: u8) {
   previous: Quality? = each(none, 0, 2)
   chunks = world.listed()
-  buffered = world.buffered * 1s
-  outlook = Outlook { chunks, throughput: 1, buffered, max_buffer: world.max_buffer * 1s }
+  outlook = world.outlook(chunks)
   chosen = best_plan(outlook, Goals { reserve: world.reserve * 1s, previous, switch_cost })
   chosen_rank = world.rank(chosen, previous, switch_cost)
   expect outlook.predict(chosen).stall == chosen_rank.0 * 1_000_000
@@ -158,8 +172,7 @@ test "a capped plan is that of a stream with no higher qualities, unless that wo
   previous: Quality? = each(none, 0, 2)
   goals = Goals { reserve: world.reserve * 1s, previous, switch_cost }
   chunks = world.listed()
-  buffered = world.buffered * 1s
-  outlook = Outlook { chunks, throughput: 1, buffered, max_buffer: world.max_buffer * 1s }
+  outlook = world.outlook(chunks)
   chosen = best_plan(outlook, Goals { ..goals, cap })
 
   fewer = chunks.map(chunk => Chunk { ..chunk, sizes: copy chunk.sizes[..cap + 1] })
@@ -181,8 +194,7 @@ test "a chunk that's partly skipped is planned like a shorter one" (
   switch_cost: u8,
 ) {
   chunks = world.listed()
-  buffered = world.buffered * 1s
-  shorter = Outlook { chunks, throughput: 1, buffered, max_buffer: world.max_buffer * 1s }
+  shorter = world.outlook(chunks)
 
   var whole = world.listed()
   whole[0].duration += seconds_skipped * 1s

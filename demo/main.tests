@@ -7,5 +7,5 @@ test "the train gets through its tunnel without a stall" {
 
   printed = stdout.out.utf8_lossy()
   expect printed.lines().size == 31 and printed.count("waited") == 1
-  expect printed.contains(" 39.5s     11     240p    8.8s  abandoned 1080p\n")
+  expect printed.contains(" 41.0s     11     240p    7.3s  abandoned 1080p\n")
 }

@@ -25,9 +25,9 @@ test "a steady link is well used, without a stall or an abandoned download" {
 test "even on a steady link, the buffer can run far below the reserve" {
   arrivals = play(video(), steady(540_000))
 
-  // These are the levels just before each chunk arrives. They climb to 9.8s, and then drain.
+  // These are the levels just before each chunk arrives. They climb to 8.25s, and then drain.
   levels = arrivals[1..].map(arrival => arrival.buffered - 4s)
-  expect levels.min() == 400ms and stall_ms(arrivals) == 0
+  expect levels.min() == 50ms and stall_ms(arrivals) == 0
 }
 
 test "a fast link reaches the best quality at once, and stays there" {
