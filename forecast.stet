@@ -36,7 +36,7 @@ pub fn Forecast.expected(self) -> Throughput {
   claim result == @average()
 
   if @samples.is_empty() { return @first_guess }
-  measure(@total_bytes(), @samples.sum(sample => i128(sample.elapsed.micros())))
+  measure(@total_bytes(), @total_micros())
 }
 
 // The expected throughput divided by 1 + e, where e is the recent errors as a share of the bytes
@@ -60,7 +60,7 @@ pub fn Forecast.discounted(self) -> Throughput {
   error = @samples.sum(sample => sample.error)
   if error == 0 { return @expected() }
   bytes = @total_bytes()
-  share = i128(@expected()).mul_div(bytes, bytes + error, :floor)
+  share = i128(measure(bytes, @total_micros())).mul_div(bytes, bytes + error, :floor)
     else panic("a share of a throughput is no larger than it")
 
   max(Int(share), @slowest())
@@ -115,6 +115,8 @@ pub fn Forecast.count_unmeasured(edit self) {
 }
 
 fn Forecast.total_bytes(self) -> i128 { @samples.sum(sample => i128(sample.bytes)) }
+
+fn Forecast.total_micros(self) -> i128 { @samples.sum(sample => i128(sample.elapsed.micros())) }
 
 // The claims are written in terms of these definitions.
 
