@@ -75,6 +75,7 @@ pub type Misuse =
   | not_downloading
   | no_such_quality
   | progress_went_back
+  | request_not_running
 
 Misuse is Shown {
   fn text(self) -> Text {
@@ -85,6 +86,7 @@ Misuse is Shown {
       :not_downloading => "no download is running"
       :no_such_quality => "the stream has no such quality"
       :progress_went_back => "a download's bytes and time are totals, and can't go down"
+      :request_not_running => "the download that the call names isn't running"
     }
   }
 }
@@ -265,7 +267,8 @@ pub fn Chooser.start_at(edit self, quality: Int) -> Request? fails Misuse {
 
 // Reports the running download's totals: all the bytes that have arrived, and the time since it was
 // requested. Call it on a timer too, or a link that has gone silent won't be noticed.
-pub fn Chooser.report(edit self, bytes: Int, elapsed: Duration) fails Misuse {
+pub fn Chooser.report(edit self, bytes: Int, elapsed: Duration, request: Request? = none)
+    fails Misuse {
   claim succeeds == (old self).can_report(bytes, elapsed)
   claim if succeeds {
     @download is some(running)
@@ -287,7 +290,8 @@ pub fn Chooser.report(edit self, bytes: Int, elapsed: Duration) fails Misuse {
 
 // Reports the download's final totals, and adds its chunk to the buffer. The bytes needn't match
 // the listed size, which is often an estimate.
-pub fn Chooser.finish(edit self, bytes: Int, elapsed: Duration) fails Misuse {
+pub fn Chooser.finish(edit self, bytes: Int, elapsed: Duration, request: Request? = none)
+    fails Misuse {
   claim succeeds == (old self).can_report(bytes, elapsed)
   claim if fails { identical(self, old self) } else { @stream.next == old @stream.next + 1 }
   claim @stream.chunks == old @stream.chunks and @consumed() == (old self).consumed()
@@ -323,7 +327,7 @@ pub fn Chooser.finish(edit self, bytes: Int, elapsed: Duration) fails Misuse {
 
 // Gives up the running download, as after a network error. What was reported of it goes into the
 // forecast, and `start` asks for the same chunk again.
-pub fn Chooser.cancel(edit self) fails Misuse {
+pub fn Chooser.cancel(edit self, request: Request? = none) fails Misuse {
   claim fails == (old @download is none) and @download is none
   claim if fails { identical(self, old self) }
   claim @stream == old @stream

@@ -923,6 +923,35 @@ test "an abandoned download has a wait if any bytes came, and its replacement's 
   expect chooser.throughput() == forecast and chooser.plan()?.stall == stall
 }
 
+test "a late finish or cancel of a dropped download isn't taken as the next one's" {
+  var chooser = between_chunks()
+  late = chooser.start()
+  expect late == Request { chunk: 5, quality: 4, size: 2_200_000 } and chooser.seek(100s) == dropped
+  request = chooser.start()
+  expect request == Request { chunk: 25, quality: 0, size: 150_000 }
+
+  expect chooser.finish(2_200_000, 2.2s, late) fails :request_not_running
+  expect chooser.cancel(late) fails :request_not_running
+  expect chooser.buffered() == 0s and chooser.throughput() == 1_000_000
+
+  chooser.finish(150_000, 150ms, request)
+  expect chooser.buffered() == 4s
+  expect chooser.finish(150_000, 150ms, request) fails :request_not_running
+}
+
+test "a late report of an abandoned download isn't taken as its replacement's" {
+  var chooser = between_chunks()
+  first = chooser.start()
+  chooser.consume(11s)
+  chooser.report(750_000, 3.1s, first)
+  replacement = chooser.abandon_if_slow()
+  expect replacement?.quality == 2
+
+  expect chooser.report(760_000, 3.15s, first) fails :request_not_running
+  chooser.finish(600_000, 2.5s, replacement)
+  expect chooser.buffered() == 7s
+}
+
 type Few = Int where 0 <= it <= 3
 data SmallChunk { seconds: Few, megabytes: [Few; 3] }
 
