@@ -269,7 +269,8 @@ pub fn Chooser.start_at(edit self, quality: Int) -> Request? fails Misuse {
 // requested. Call it on a timer too, or a link that has gone silent won't be noticed.
 pub fn Chooser.report(edit self, bytes: Int, elapsed: Duration, request: Request? = none)
     fails Misuse {
-  claim succeeds == (old self).can_report(bytes, elapsed)
+  claim succeeds == ((old self).can_report(bytes, elapsed) and not (old self).is_stale(request))
+  claim (fails :request_not_running) == (old self).is_stale(request)
   claim if succeeds {
     @download is some(running)
       and running.latest.bytes == bytes
@@ -292,7 +293,8 @@ pub fn Chooser.report(edit self, bytes: Int, elapsed: Duration, request: Request
 // the listed size, which is often an estimate.
 pub fn Chooser.finish(edit self, bytes: Int, elapsed: Duration, request: Request? = none)
     fails Misuse {
-  claim succeeds == (old self).can_report(bytes, elapsed)
+  claim succeeds == ((old self).can_report(bytes, elapsed) and not (old self).is_stale(request))
+  claim (fails :request_not_running) == (old self).is_stale(request)
   claim if fails { identical(self, old self) } else { @stream.next == old @stream.next + 1 }
   claim @stream.chunks == old @stream.chunks and @consumed() == (old self).consumed()
   claim if succeeds {
@@ -328,8 +330,9 @@ pub fn Chooser.finish(edit self, bytes: Int, elapsed: Duration, request: Request
 // Gives up the running download, as after a network error. What was reported of it goes into the
 // forecast, and `start` asks for the same chunk again.
 pub fn Chooser.cancel(edit self, request: Request? = none) fails Misuse {
-  claim fails == (old @download is none) and @download is none
-  claim if fails { identical(self, old self) }
+  claim fails == (old @download is none or (old self).is_stale(request))
+  claim (fails :request_not_running) == (old self).is_stale(request)
+  claim if fails { identical(self, old self) } else { @download is none }
   claim @stream == old @stream
   claim if succeeds { @has_measured_download_of(old self) }
 
@@ -539,6 +542,13 @@ pub spec fn Chooser.has_counted(
   @options == options
     and @forecast.unmeasured == min(unmeasured, options.history)
     and if @download is some(running) { running.latest.elapsed == reported }
+}
+
+// Whether a request is named, and no download of that chunk at that quality is running.
+spec fn Chooser.is_stale(self, request: Request?) -> Bool {
+  named = request else return false
+  running = @download else return true
+  named.chunk != running.request.chunk or named.quality != running.request.quality
 }
 
 spec fn Chooser.can_report(self, bytes: Int, elapsed: Duration) -> Bool {

@@ -7,10 +7,10 @@ import ./planner { score }
 pub type Call =
   | start
   | start_at(Int)
-  | report(Int, Duration)
+  | report(Int, Duration, Request?)
   | abandon_if_slow
-  | finish(Int, Duration)
-  | cancel
+  | finish(Int, Duration, Request?)
+  | cancel(Request?)
   | consume(Duration)
   | seek(Duration)
   | set_cap(Int)
@@ -34,15 +34,18 @@ pub fn buffer_is_accounted_for(chunks: List<Chunk>, options: Options, calls: [Ca
     match call {
       :start => running = picker.start() catch _ { continue }
       :start_at(quality) => running = picker.start_at(quality) catch _ { continue }
-      :report(bytes, elapsed) => picker.report(bytes, elapsed) catch _ { continue }
+      :report(bytes, elapsed, named) => picker.report(bytes, elapsed, named) catch _ { continue }
       :abandon_if_slow => running = picker.abandon_if_slow() else running
-      :cancel => {
-        picker.cancel() catch _ { continue }
+      :cancel(named) => {
+        picker.cancel(named) catch _ { continue }
         running = none
       }
-      :finish(bytes, elapsed) => {
-        picker.finish(bytes, elapsed) catch _ { continue }
+      :finish(bytes, elapsed, named) => {
+        picker.finish(bytes, elapsed, named) catch _ { continue }
         arrived = running.take()?.chunk else return false
+
+        // A finish never buffers a chunk other than the one that it names.
+        if named is some(request) and request.chunk != arrived { return false }
         begins = micros_in(chunks[..arrived])
         ends = begins + chunks[arrived].duration.micros()
 
@@ -91,19 +94,19 @@ pub fn forecast_recovers(chunks: List<Chunk>, options: Options, calls: [Call]) -
         _ = picker.start_at(quality) catch _ { continue }
         reported = 0s
       }
-      :report(bytes, elapsed) => {
-        picker.report(bytes, elapsed) catch _ { continue }
+      :report(bytes, elapsed, named) => {
+        picker.report(bytes, elapsed, named) catch _ { continue }
         reported = elapsed
       }
       :abandon_if_slow => if picker.abandon_if_slow() is not none {
         (unmeasured, reported) = (0, 0s)
       }
-      :cancel => {
-        picker.cancel() catch _ { continue }
+      :cancel(named) => {
+        picker.cancel(named) catch _ { continue }
         if reported > 0s { unmeasured = 0 }
       }
-      :finish(bytes, elapsed) => {
-        picker.finish(bytes, elapsed) catch _ { continue }
+      :finish(bytes, elapsed, named) => {
+        picker.finish(bytes, elapsed, named) catch _ { continue }
         unmeasured = if bytes == 0 or elapsed == 0s { unmeasured + 1 } else { 0 }
       }
       :consume(time) => picker.consume(time) catch _ { continue }
@@ -124,10 +127,10 @@ pub fn no_call_panics(edit picker: Chooser, call: Call) {
   match call {
     :start => _ = picker.start() catch _ {}
     :start_at(quality) => _ = picker.start_at(quality) catch _ {}
-    :report(bytes, elapsed) => picker.report(bytes, elapsed) catch _ {}
+    :report(bytes, elapsed, named) => picker.report(bytes, elapsed, named) catch _ {}
     :abandon_if_slow => _ = picker.abandon_if_slow()
-    :finish(bytes, elapsed) => picker.finish(bytes, elapsed) catch _ {}
-    :cancel => picker.cancel() catch _ {}
+    :finish(bytes, elapsed, named) => picker.finish(bytes, elapsed, named) catch _ {}
+    :cancel(named) => picker.cancel(named) catch _ {}
     :consume(time) => picker.consume(time) catch _ {}
     :seek(target) => _ = picker.seek(target) catch _ {}
     :set_cap(quality) => picker.set_cap(quality) catch _ {}
