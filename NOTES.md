@@ -43,6 +43,7 @@
 17. Once `history` chunks have finished unmeasured, with no download going into the forecast since
     the first, my forecast isn't under `first_guess`. A chunk is unmeasured if it finishes with no
     time or no bytes.
+18. A call that names a download that isn't running changes nothing.
 
 ## Other rules that a user would notice
 - Predictions take playback to run in real time, and to resume as soon as a late chunk arrives. A
@@ -54,6 +55,8 @@
 - A better quality may be smaller than a worse one. Empty streams, empty chunks and chunks with no
   duration are accepted. Negative numbers, uneven lists of sizes and a stream that's longer than a
   Duration are refused.
+- The size in a request that I name is ignored. A call that names one that isn't running gets that
+  failure even if its totals are wrong too.
 - A download may end with more or fewer bytes than were listed.
 - A forecast that was too low counts as an error, just as one that was too high does. `first_guess`
   counts as neither.

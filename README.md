@@ -14,7 +14,7 @@ fn main() {
   while picker.start() is some(request) {
     elapsed = 1s * request.size / 500_000  // Fetch request.chunk at request.quality here.
     picker.consume(min(elapsed, picker.buffered()))
-    picker.finish(request.size, elapsed)
+    picker.finish(request.size, elapsed, request)
     Console.print("chunk {request.chunk}: quality {request.quality}, {picker.buffered()} buffered")
 
     picker.consume(picker.wait())  // If the buffer is full, play for this long first.
@@ -34,17 +34,19 @@ demo/player.stet has the whole loop, with progress reports and abandoning. To wa
 | `start()` | Picks the next chunk's quality, and returns what to fetch, or none at the end. |
 | `start_at(quality)` | The same, at a quality of your own, which isn't capped. |
 | `set_cap(quality)` | Sets the highest quality to choose from now on. |
-| `report(bytes, elapsed)` | Gives the download's totals so far. Call it on a timer too, so that silence and latency are noticed. |
+| `report(bytes, elapsed, request)` | Gives the download's totals so far. Call it on a timer too, so that silence and latency are noticed. |
 | `advice()` | Returns a smaller download to switch to, if there should be one, and both predicted times. |
 | `abandon_if_slow()` | Follows that advice, and returns what to fetch instead, or none to carry on. |
-| `finish(bytes, elapsed)` | Gives the final totals, and buffers the chunk. |
-| `cancel()` | Drops a download that failed. `start` then asks for that chunk again. |
+| `finish(bytes, elapsed, request)` | Gives the final totals, and buffers the chunk. |
+| `cancel(request)` | Drops a download that failed. `start` then asks for that chunk again. |
 | `consume(time)` | Takes played time out of the buffer. It fails if that much isn't there. |
 | `seek(target)` | Moves playback, and says whether that was a jump, and whether it dropped your download. |
 | `wait()` | How much to consume before the next `start`. |
 | `plan()` | The qualities that it has in mind for the next few chunks, and their predicted stall. |
 | `throughput()` | The discounted forecast, in bytes per second. |
 | `buffered()`, `downloaded()`, `consumed()`, `is_downloaded()` | How much is buffered, where the buffer ends, where playback stands, and whether no chunk is left to fetch. |
+
+Name the request that each `report`, `finish` or `cancel` is about, since one may reach you after a jump has dropped its download, or after you've abandoned it. Unless a download of that chunk at that quality is running, the call fails with `:request_not_running` and changes nothing, so you can ignore it with `catch :request_not_running {}`. A retry of the same chunk at the same quality can't be told from the first try. If you leave the request out, the call is taken to be about whichever download is running.
 
 A download that goes silent with no more left than the smallest size is never advised against, since no replacement would be sooner. A download that's past its listed size is never abandoned either, however long it's silent, since what's left of it would be a guess. So keep a timeout of your own, and `cancel` when it runs out.
 
@@ -64,7 +66,7 @@ if seek.dropped_download { Console.print("stop the download") }
 if seek.jumped { Console.print("throw away all that's held") }
 
 if picker.start() is some(request) {
-  picker.finish(request.size, 150ms)
+  picker.finish(request.size, 150ms, request)
   Console.print("chunk {request.chunk}: {picker.buffered()} buffered")
 }
 ```
@@ -174,6 +176,7 @@ These hold for any stream, options and calls.
 - After any seek, what's buffered and the chunks that you're then asked for cover the stream from the target to its end, in order, with no gap and no time counted twice.
 - A seek is a jump exactly when you don't hold its target, and otherwise only moves playback. A jump drops a download exactly when it's for another chunk, and otherwise leaves it as it was. The answer says which happened.
 - A call is refused exactly when it's out of turn or out of range, and then changes nothing. Once no chunk is left, `start_at` returns none for any quality.
+- A `report`, `finish` or `cancel` fails with `:request_not_running` exactly when it names a request, and no download of that chunk at that quality is running. It then changes nothing.
 - The options that you pass are the ones that all of these rules use, and no call changes them.
 - No call panics, apart from an overflow that would take a plan larger than any memory (see below).
 
@@ -192,6 +195,6 @@ These hold for any stream, options and calls.
 - That with exact reports on a steady link that answers within `restart_delay`, an abandoned download really was late, and its replacement really is sooner.
 - That on a steady link whose silence is reported up to its first byte, and lasts no longer than `restart_delay`, the forecast is the real rate, and a plan's stall is the real one.
 - That a cap at or above the best quality gives exactly the answers of a chooser that never had one, and that a plan that can safely keep to a cap is exactly that of a stream with no higher qualities.
-- The options' defaults, and which failure a refused call gives.
+- The options' defaults, and which failure a refused call gives, apart from `:request_not_running`.
 - That the proofs' arithmetic for stalls and ranking agrees with a model that plays plans out second by second.
 - Whole streams on steady, jittery, collapsing and silent links, all of them simulated.

@@ -267,6 +267,9 @@ pub fn Chooser.start_at(edit self, quality: Int) -> Request? fails Misuse {
 
 // Reports the running download's totals: all the bytes that have arrived, and the time since it was
 // requested. Call it on a timer too, or a link that has gone silent won't be noticed.
+//
+// Name the request that this is about, here and in `finish` and `cancel`. A late call then fails
+// with `:request_not_running`, and isn't taken as another download's.
 pub fn Chooser.report(edit self, bytes: Int, elapsed: Duration, request: Request? = none)
     fails Misuse {
   claim succeeds == ((old self).can_report(bytes, elapsed) and not (old self).is_stale(request))
@@ -284,6 +287,7 @@ pub fn Chooser.report(edit self, bytes: Int, elapsed: Duration, request: Request
   claim if fails { identical(self, old self) }
   claim @stream == old @stream
 
+  @check_running(request)
   edit running = @download else fail :not_downloading
   if bytes < running.latest.bytes or elapsed < running.latest.elapsed { fail :progress_went_back }
   running.report(bytes, elapsed)
@@ -313,7 +317,7 @@ pub fn Chooser.finish(edit self, bytes: Int, elapsed: Duration, request: Request
     }
   }
 
-  @report(bytes, elapsed)
+  @report(bytes, elapsed, request)
   finished = @download.take() else panic("report succeeds only while a download is running")
 
   // An empty chunk's time is all latency, and one that took no time came from a cache.
@@ -336,6 +340,7 @@ pub fn Chooser.cancel(edit self, request: Request? = none) fails Misuse {
   claim @stream == old @stream
   claim if succeeds { @has_measured_download_of(old self) }
 
+  @check_running(request)
   canceled = @download.take() else fail :not_downloading
   wait = canceled.wait(@options.restart_delay)
   @forecast.record(canceled.latest.bytes, canceled.latest.elapsed, wait)
@@ -451,6 +456,16 @@ pub fn Chooser.set_cap(edit self, quality: Int) fails Misuse {
 
   if quality < 0 { fail :no_such_quality }
   @cap = quality
+}
+
+// Refuses a call that names some other download than the running one. A request's size follows from
+// its chunk and its quality, so it isn't compared.
+fn Chooser.check_running(self, request: Request?) fails Misuse {
+  named = request else return
+  is_running = @download is some(running)
+    and running.request.chunk == named.chunk
+    and running.request.quality == named.quality
+  if not is_running { fail :request_not_running }
 }
 
 fn Chooser.begin(edit self, quality: Quality) -> Request {

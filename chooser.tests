@@ -952,6 +952,34 @@ test "a late report of an abandoned download isn't taken as its replacement's" {
   expect chooser.buffered() == 7s
 }
 
+test "a call that names another chunk or quality is refused, whatever its totals" {
+  var chooser = playing()
+  (chunk, quality) = each((4, 4), (6, 4), (5, 3), (5, 5))
+  other = Request { chunk, quality, size: 2_200_000 }
+  bytes = each(-1, 0, 2_200_000)
+  expect chooser.report(bytes, 2s, other) fails :request_not_running
+  expect chooser.finish(bytes, 2s, other) fails :request_not_running
+  expect chooser.cancel(other) fails :request_not_running
+  expect chooser == playing()
+}
+
+test "a call that names the running chunk and quality works like one that names nothing" {
+  var named = playing(), plain = playing()
+  request = Request { chunk: 5, quality: 4, size: each(2_200_000, 0) }
+  expect named.report(1, 2s, request) fails :progress_went_back
+  named.report(1_000_000, 2s, request)
+  plain.report(1_000_000, 2s)
+  named.cancel(request)
+  plain.cancel()
+  expect named == plain
+
+  // A retry can't be told from the first try.
+  expect named.start_at(4) == plain.start_at(4)
+  named.finish(2_200_000, 3s, request)
+  plain.finish(2_200_000, 3s)
+  expect named == plain
+}
+
 type Few = Int where 0 <= it <= 3
 data SmallChunk { seconds: Few, megabytes: [Few; 3] }
 

@@ -24,7 +24,7 @@ pub fn play(chunks: List<Chunk>, link: [Spell], options: Options = Options {}) -
   while picker.start() is some(first_choice) {
     var request = first_choice, bytes = 0, elapsed = 0s, stalled = 0s, abandoned = List<Int>()
     while bytes < request.size {
-      picker.report(bytes, elapsed)
+      picker.report(bytes, elapsed, request)
       if picker.abandon_if_slow() is some(replacement) {
         abandoned.push(request.quality)
         (request, bytes, elapsed) = (replacement, 0, 0s)
@@ -38,7 +38,7 @@ pub fn play(chunks: List<Chunk>, link: [Spell], options: Options = Options {}) -
       now += tick
     }
 
-    picker.finish(bytes, elapsed)
+    picker.finish(bytes, elapsed, request)
     arrivals.push(Arrival { time: now, request, abandoned, buffered: picker.buffered(), stalled })
 
     wait = picker.wait()
