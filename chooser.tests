@@ -980,6 +980,18 @@ test "a call that names the running chunk and quality works like one that names 
   expect named == plain
 }
 
+// One plan of this size takes 0.4s even when it's optimized, so planning would exceed a test's
+// limit.
+test "advice is quick for a late download that's already at its smallest size" {
+  chunk = Chunk { duration: 4s, sizes: List.filled_by(100, at => (at + 1) * 150_000) }
+  var chooser = Chooser(List.filled(100, chunk), Options { horizon: 50 })
+  _ = chooser.start_at(0)
+  for _ in 0..1_000 {
+    chooser.report(1_000, 1s)
+    expect chooser.advice() is none
+  }
+}
+
 type Few = Int where 0 <= it <= 3
 data SmallChunk { seconds: Few, megabytes: [Few; 3] }
 
