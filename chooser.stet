@@ -5,6 +5,7 @@
 
 pub module
 
+import cost
 import ./download { Download }
 import ./forecast { Forecast }
 import ./outlook { Outlook, is_within, saves_bytes }
@@ -361,6 +362,9 @@ pub fn Chooser.advice(self) -> Advice? {
     @download is some(running)
       and advice.replacement.size < running.request.size - running.latest.bytes
   }
+
+  // It's asked for after every report, so having none to give costs one reading of a chunk's sizes.
+  claim if result is none { cost.steps() <= @stream.quality_count + 20 }
 
   running = try @download
 
