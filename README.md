@@ -121,7 +121,7 @@ A chunk that finishes with no time or no bytes is unmeasured. If your worst qual
 
 It examines each plan that switches quality at most once, and the plan that takes every chunk at its smallest. With a cap, those keep within it, apart from the exception above. The least stall wins, then the smallest first chunk if nothing is buffered, then the fewest chunks above the cap, then the nearest to keeping the reserve, and then the most quality less the cost of switching. Every step of quality counts the same, weighted by the chunk's duration. The work grows as (qualities × horizon)². With 10 qualities, a choice took about 35 µs, and with 100 and a horizon of 50, about 0.3 s.
 
-A download is judged once it has had its grace, and has run for as long as what's left in the buffer. If its own recent throughput says that it will stall, the chooser plans again at that throughput, and advises the new choice if that would finish sooner. That throughput leaves out the wait for the first byte, which is taken to be `restart_delay`. Neither advice nor the plan behind it uses the remembered waits.
+A download is judged once it has had its grace, and has run for as long as what's left in the buffer. If its own recent throughput says that it will stall, the chooser plans again at that throughput, and advises the new choice if that would finish sooner. That throughput leaves out the wait for the first byte, which is taken to be `restart_delay`. Neither advice nor the plan behind it uses the remembered waits. If no size could finish sooner, it doesn't plan, so it's cheap to ask after every report.
 
 Pass options as in `Chooser(chunks, Options { reserve: 2s, max_buffer: 5s })`. The defaults suit video.
 
@@ -156,6 +156,7 @@ These hold for any stream, options and calls.
 
 **Abandoning**
 - There's advice exactly when a download has run long enough to be judged, is predicted to stall, and has a size that's predicted to finish sooner. `abandon_if_slow` follows that advice, and otherwise changes nothing.
+- When there's no advice, finding that out takes at most 20 steps and one for each quality, where a step is about one pass of a loop. The horizon, the history and the stream's length make no difference.
 - The replacement is predicted to finish sooner, and the whole of it is smaller than what was left of the listed size. The advice's two times are those predictions, or the longest Duration if they're longer.
 - The replacement begins the best plan at the download's recent throughput, with `restart_delay` taken out of the buffer, and no other plan would stall less. If any size is predicted to arrive in time, so is the replacement. If none is, none would be quicker.
 - Recent throughput is the bytes over the time since the last checkpoint but one, or since the start if there's none. A report becomes a checkpoint when the download's age has doubled since the last checkpoint. If no bytes had come when that stretch began, any of it that's within the download's first `restart_delay` is left out.
@@ -188,7 +189,7 @@ These hold for any stream, options and calls.
 - A plan, even a replacement's, counts on no more than `max_buffer`, whatever is really buffered.
 - Building `Options` with a value that's outside its type, such as a `horizon` of 0 or a negative time, panics in your own code. Check one that comes from outside first.
 - The guards in `score` and `Outlook.predict`, which add up a plan's quality and its stall, are checked at run time. Overflowing those sums would take a plan that's larger than any memory.
-- Nothing is proved about how much time or memory a call takes, or about the demo.
+- Apart from the steps that it takes to have no advice, nothing is proved about how much time or memory a call takes, or about the demo.
 
 ## What's only tested
 - That with reports on a timer, a download's recent throughput covers its last half to three quarters, and so forgets a fast start.

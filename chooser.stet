@@ -375,6 +375,10 @@ pub fn Chooser.advice(self) -> Advice? {
   time_left = transfer_micros(running.bytes_left(), recent)
   if time_left <= @buffered().micros() { return none }
 
+  // Planning is slow. Its choice is sooner whenever any size is, so the smallest settles that.
+  smallest = @stream.chunks[@stream.next].sizes.min() else panic("every chunk has a size")
+  if transfer_micros(smallest, recent) + delay.micros() >= time_left { return none }
+
   // The replacement's wait is the delay, which comes out of the buffer.
   slowed = Outlook {
     ..@outlook(),
@@ -385,8 +389,6 @@ pub fn Chooser.advice(self) -> Advice? {
 
   replacement = @request_at(best_plan(slowed, @goals())[0])
   new_time = transfer_micros(replacement.size, recent) + delay.micros()
-  if new_time >= time_left { return none }
-
   Advice { replacement, finishes_in: to_duration(new_time), instead_of: to_duration(time_left) }
 }
 
