@@ -1,11 +1,5 @@
 # Notes
 
-## Open questions
-1. Should a cap hold even when that makes me stall for longer? A quality above it may be smaller
-   than any that it allows, and then "keep to the cap" can clash with rules 1, 7 and 8. The ticket
-   doesn't name those, so they win, as rule 14 says. With sizes of 200,000 and 150,000 and a cap of
-   0, I'm asked for the first chunk at quality 1, and for the rest at 0 while that stalls no more.
-
 ## Rules that must always hold
 1. I'm never given a plan that's predicted to stall when another plan would avoid stalling. That
    goes for the plan behind a replacement too.

@@ -54,6 +54,8 @@ A download that goes silent with no more left than the smallest size is never ad
 
 The reserve applies only at a plan's end, since holding it all the way costs many more switches. Each new plan puts that end off, so even on a steady link the buffer can run far below the reserve, almost to nothing.
 
+Only a plan's first choice is acted on, so a switch that it shows later may never come.
+
 ## Seeking
 You may seek at any moment, to a time from zero to the stream's length. Any other fails with `OutsideStream { target, length }`.
 

@@ -95,3 +95,7 @@ The numbers go on from the review above, and so do the default options and "the 
 14. **Should `advice` be quick when no size could be sooner?** With 100 qualities and a `horizon` of
     50, a late download that's already at its smallest took 0.37 s a call, so 10 s of reports took
     37 s. With 10 qualities it took 5 ms a call, and with 5 and the default `horizon`, 12 µs.
+
+## 2027-01-07, the owner's decisions
+Gaps 8, 9, 11 and 14 were faults, and have been mended. The others stay as built, and so does the
+cap's exception.
