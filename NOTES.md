@@ -1,5 +1,12 @@
 # Notes
 
+## Open questions
+1. Should unmeasured chunks make the forecast forget a long wait too? They leave any forecast that
+   isn't under `first_guess`, as the ticket says, and its waits stay with it. Take 150 chunks of
+   500 ms with sizes [20,000, 80,000], a `reserve` of 2 s, a `max_buffer` of 5 s and a
+   `restart_delay` of 6 s. Chunk 0 is silent for 6 s and finishes at 6.02 s, and the rest are cached.
+   The forecast stays at 1,000,000, but its wait keeps all 149 of those at quality 0.
+
 ## Rules that must always hold
 1. I'm never given a plan that's predicted to stall when another plan would avoid stalling. That
    goes for the plan behind a replacement too.

@@ -187,7 +187,8 @@ These hold for any stream, options and calls.
 - They're about predictions. A real link can be slower than its forecast, and a heavy stretch beyond the horizon can still stall.
 - A quality that you give `start_at` may stall.
 - `plan` ignores a running download, and plans that chunk as if it hadn't begun. So its first quality and its stall may not be that download's. Use `advice` to judge that.
-- If bytes arrive in bursts, or you count them in large reads, even a steady link can look slower than it is. A download that would have been in time may then be abandoned.
+- If bytes arrive in bursts, or you count them in large reads, even a steady link can look slower than it is. A download that would have been in time may then be abandoned. And if you report no bytes while some are arriving, that time is taken for latency, so the forecast may be too high.
+- Unmeasured chunks never clear the waits of a forecast that isn't under `first_guess`. With a `restart_delay` that's long beside your buffer, one long wait can hold a cached stream at its worst quality.
 - A plan, even a replacement's, counts on no more than `max_buffer`, whatever is really buffered.
 - Building `Options` with a value that's outside its type, such as a `horizon` of 0 or a negative time, panics in your own code. Check one that comes from outside first.
 - The guards in `score` and `Outlook.predict`, which add up a plan's quality and its stall, are checked at run time. Overflowing those sums would take a plan that's larger than any memory.
