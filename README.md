@@ -158,7 +158,7 @@ These hold for any stream, options and calls.
 
 **Abandoning**
 - There's advice exactly when a download has run long enough to be judged, is predicted to stall, and has a size that's predicted to finish sooner. `abandon_if_slow` follows that advice, and otherwise changes nothing.
-- When there's no advice, finding that out takes at most 20 steps and one for each quality, where a step is about one pass of a loop. The horizon, the history and the stream's length make no difference.
+- When there's no advice, no plan is made to find that out.
 - The replacement is predicted to finish sooner, and the whole of it is smaller than what was left of the listed size. The advice's two times are those predictions, or the longest Duration if they're longer.
 - The replacement begins the best plan at the download's recent throughput, with `restart_delay` taken out of the buffer, and no other plan would stall less. If any size is predicted to arrive in time, so is the replacement. If none is, none would be quicker.
 - Recent throughput is the bytes over the time since the last checkpoint but one, or since the start if there's none. A report becomes a checkpoint when the download's age has doubled since the last checkpoint. If no bytes had come when that stretch began, any of it that's within the download's first `restart_delay` is left out.
@@ -192,13 +192,14 @@ These hold for any stream, options and calls.
 - A plan, even a replacement's, counts on no more than `max_buffer`, whatever is really buffered.
 - Building `Options` with a value that's outside its type, such as a `horizon` of 0 or a negative time, panics in your own code. Check one that comes from outside first.
 - The guards in `score` and `Outlook.predict`, which add up a plan's quality and its stall, are checked at run time. Overflowing those sums would take a plan that's larger than any memory.
-- Apart from the steps that it takes to have no advice, nothing is proved about how much time or memory a call takes, or about the demo.
+- Nothing is proved about how much time or memory a call takes, or about the demo.
 
 ## What's only tested
 - That with reports on a timer, a download's recent throughput covers its last half to three quarters, and so forgets a fast start.
 - That with exact reports on a steady link that answers within `restart_delay`, an abandoned download really was late, and its replacement really is sooner.
 - That on a steady link whose silence is reported up to its first byte, and lasts no longer than `restart_delay`, the forecast is the real rate, and a plan's stall is the real one.
 - That a cap at or above the best quality gives exactly the answers of a chooser that never had one, and that a plan that can safely keep to a cap is exactly that of a stream with no higher qualities.
+- That having no advice is quick, even with 100 qualities and a horizon of 50.
 - The options' defaults, and which failure a refused call gives, apart from `:request_not_running`.
 - That the proofs' arithmetic for stalls and ranking agrees with a model that plays plans out second by second.
 - Whole streams on steady, jittery, collapsing and silent links, all of them simulated.

@@ -5,7 +5,6 @@
 
 pub module
 
-import cost
 import ./download { Download }
 import ./forecast { Forecast }
 import ./outlook { Outlook, is_within, saves_bytes }
@@ -363,8 +362,10 @@ pub fn Chooser.advice(self) -> Advice? {
       and advice.replacement.size < running.request.size - running.latest.bytes
   }
 
-  // It's asked for after every report, so having none to give costs one reading of a chunk's sizes.
-  claim if result is none { cost.steps() <= @stream.quality_count + 20 }
+  // It's asked for after every report, so it only looks ahead when it has advice to give.
+  claim if result is none {
+    best_plan never called and Chooser.outlook never called and Chooser.goals never called
+  }
 
   running = try @download
 

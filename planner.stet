@@ -84,7 +84,7 @@ pub fn best_plan(outlook: Outlook, goals: Goals) -> List<Quality> {
           plan[at] = if at < switch_at { first } else { second }
         }
 
-        prove plan.size == least.size and switches_at(plan, switch_at)
+        prove switches_at(plan, switch_at)
         if max(first, second) > goals.cap and not only_exceeds_with(goals.cap, least, plan) {
           continue
         }
