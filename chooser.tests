@@ -214,6 +214,18 @@ test "calls that are out of turn or out of range are refused" {
   expect Chooser([Chunk { duration: 1s, sizes: [] }]) fails BadChunk.no_sizes(0)
 }
 
+test "each misuse is put in words" {
+  expect Misuse.all.map(misuse => "{misuse}") == [
+    "the reserve is more than max_buffer lets the buffer hold",
+    "switch_cost has to be under 100 for each chunk of the horizon",
+    "a download is already running",
+    "no download is running",
+    "the stream has no such quality",
+    "a download's bytes and time are totals, and can't go down",
+    "the download that the call names isn't running",
+  ]
+}
+
 test "a switch has to cost less than a plan can earn" {
   (horizon, too_much) = each((1, u16(100)), (5, u16(500)))
   options = Options { horizon, switch_cost: too_much }
@@ -577,6 +589,15 @@ test "a jump into the chunk that's being fetched keeps its download, and its pro
   expect chooser.buffered() == 3s
 }
 
+test "a download that a jump kept can be finished by its request" {
+  var chooser = between_chunks()
+  request = chooser.start()
+  expect request == Request { chunk: 5, quality: 4, size: 2_200_000 }
+  expect chooser.seek(22s) == jumped
+  chooser.finish(2_200_000, 2.2s, request)
+  expect chooser.buffered() == 2s
+}
+
 // Has finished twelve chunks of the film, and stands at 25s.
 fn at_25_seconds(options: Options = Options {}) -> Chooser {
   var chooser = after(List.filled(12, (1_000_000, 1s)), options)
@@ -719,6 +740,18 @@ test "a running download carries on above a new cap" {
   expect chooser.start() == Request { chunk: 6, quality: 1, size: 375_000 }
 }
 
+test "a plan keeps to a new cap, though it's for a chunk that's being fetched above it" {
+  var chooser = between_chunks()
+  request = chooser.start()
+  expect request == Request { chunk: 5, quality: 4, size: 2_200_000 }
+  chooser.report(2_000_000, 2s)
+  chooser.consume(2s)
+  chooser.set_cap(1)
+  expect chooser.plan() == Plan { qualities: [1, 1, 1, 1, 1], stall: 0s }
+  chooser.finish(2_200_000, 2.2s, request)
+  expect chooser.buffered() == 16s
+}
+
 test "a quality that's named isn't capped, but its replacement is" {
   var chooser = between_chunks()
   chooser.set_cap(1)
@@ -765,6 +798,19 @@ test "a stream begins with its smallest size even above the cap, and then keeps 
   chooser.set_cap(0)
   expect chooser.plan()?.qualities == [1, 0, 0]
   for quality in [1, 0, 0] { expect chooser.fetch(1_000_000) == quality }
+}
+
+test "a plan that has to go above the cap may also do so for a chunk that didn't need it" {
+  chunks = [[400_000, 600_000], [700_000, 300_000], [400_000, 100_000]].map(sizes => Chunk {
+    duration: 4s,
+    sizes: copy sizes[..],
+  })
+
+  var chooser = Chooser(chunks, Options { first_guess: 100_000 })
+  chooser.set_cap(0)
+
+  // [0, 1, 0] would stall no longer, but it switches twice, so it isn't examined.
+  expect chooser.plan() == Plan { qualities: [0, 1, 1], stall: 4s }
 }
 
 test "a replacement is only above the cap if it's smaller, and none within it would be in time" {
@@ -921,6 +967,68 @@ test "an abandoned download has a wait if any bytes came, and its replacement's 
   expect chooser.abandon_if_slow()?.quality == if bytes > 0 { 1 } else { 0 }
   chooser.consume(4.1s)
   expect chooser.throughput() == forecast and chooser.plan()?.stall == stall
+}
+
+test "the forecast's error leaves out the wait too" {
+  var chooser = Chooser(film())
+  for bytes in [1_000_000, 1_000_000, 1_000_000, 500_000] {
+    _ = chooser.start()
+    chooser.report(0, 100ms)
+    chooser.finish(bytes, 1.1s)
+  }
+
+  expect chooser.throughput() == 765_625
+}
+
+test "a wait runs to the last silent report, and lasts for as long as its download is remembered" {
+  var chooser = Chooser(film(), Options { history: 2 })
+  _ = chooser.start_at(0)
+  chooser.report(0, 40ms)
+  chooser.report(0, 80ms)
+  chooser.finish(150_000, 230ms)
+  expect chooser.throughput() == 1_000_000
+  _ = chooser.seek(100s)
+  expect chooser.plan() == Plan { qualities: [0, 4, 4, 4, 4], stall: 230ms }
+
+  for (chunk, target, stall) in [(25, 20s, 230ms), (5, 100s, 150ms)] {
+    expect chooser.start_at(0)?.chunk == chunk
+    chooser.finish(150_000, 150ms)
+    _ = chooser.seek(target)
+    expect chooser.plan()?.stall == stall
+  }
+}
+
+test "a low forecast that forgets its downloads forgets their waits too" {
+  var chooser = Chooser(film())
+  _ = chooser.start_at(0)
+  chooser.report(0, 100ms)
+  chooser.finish(150_000, 15.1s)
+  for _ in 0..4 {
+    _ = chooser.start_at(0)
+    chooser.finish(150_000, 0s)
+  }
+
+  _ = chooser.seek(60s)
+  expect chooser.plan() == Plan { qualities: [0, 0, 0, 0, 0], stall: 59.5s }
+
+  expect chooser.start_at(0)?.chunk == 15
+  chooser.finish(150_000, 0s)
+  _ = chooser.seek(100s)
+  expect chooser.throughput() == 125_000
+  expect chooser.plan() == Plan { qualities: [0, 0, 0, 1, 1], stall: 1.2s }
+}
+
+test "unmeasured chunks don't clear the long wait of a forecast that isn't under first_guess" {
+  chunks = List.filled(150, Chunk { duration: 500ms, sizes: [20_000, 80_000] })
+  var chooser = Chooser(chunks, Options { reserve: 2s, max_buffer: 5s, restart_delay: 6s })
+  expect chooser.start()?.quality == 0
+  chooser.report(0, 6s)
+  chooser.finish(20_000, 6.02s)
+  for _ in 0..20 {
+    expect chooser.start()?.quality == 0
+    chooser.finish(20_000, 0s)
+    expect chooser.throughput() == 1_000_000
+  }
 }
 
 test "a late finish or cancel of a dropped download isn't taken as the next one's" {

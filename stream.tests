@@ -34,6 +34,13 @@ test "odd streams that have a meaning are accepted" {
   expect Stream([chunk((1 << 60) * 1us)]).length.micros() == 1 << 60
 }
 
+expect "{BadChunk.no_sizes(0)}" == "chunk 0 has no sizes"
+
+expect "{BadChunk.different_qualities(2)}"
+  == "chunk 2 doesn't have as many sizes as the first chunk"
+
 expect "{BadChunk.negative_size(3)}" == "chunk 3 has a negative size"
+expect "{BadChunk.negative_duration(4)}" == "chunk 4 has a negative duration"
+expect "{BadChunk.ends_too_late(5)}" == "chunk 5 ends later than a Duration can count"
 expect "{NotBuffered { time: 3s, buffered: 2s }}" == "can't consume 3s when 2s is buffered"
 expect "{OutsideStream { target: 3s, length: 2s }}" == "can't seek to 3s in a stream that lasts 2s"
