@@ -1,6 +1,8 @@
+const video_sizes: List<Int> = [200_000, 400_000, 800_000]
+
 // Chunks of two seconds, at 100, 200 and 400 kB a second.
 fn video(count: Size) -> List<Chunk> {
-  List.filled(count, Chunk { duration: 2s, sizes: [200_000, 400_000, 800_000] })
+  List.filled(count, Chunk { duration: 2s, sizes: video_sizes })
 }
 
 // Downloads the next chunk at a steady rate while the buffer plays, and returns its quality.
@@ -54,17 +56,8 @@ test "the same link gets a lower quality after the forecast has been wrong" {
 }
 
 test "errors lower the forecast, though the plan for a lower forecast may start higher" {
-  chunk = Chunk { duration: 4s, sizes: [150_000, 375_000, 600_000, 1_200_000, 2_200_000] }
-  var steady = Chooser(List.filled(20, chunk)), erratic = Chooser(List.filled(20, chunk))
-  for (even, uneven) in [(1s, 900ms), (1s, 1.1s)] {
-    _ = steady.start_at(0)
-    steady.finish(150_000, even)
-    _ = erratic.start_at(0)
-    erratic.finish(150_000, uneven)
-  }
-
-  steady.consume(4s)
-  erratic.consume(4s)
+  steady = film_after_downloads([(150_000, 1s), (150_000, 1s)], quality: 0, consumed: 4s)
+  erratic = film_after_downloads([(150_000, 900ms), (150_000, 1.1s)], quality: 0, consumed: 4s)
   expect steady.throughput() == 150_000 and erratic.throughput() == 136_363
   expect steady.plan() == Plan { qualities: [0, 0, 2, 2, 2], stall: 0s }
   expect erratic.plan() == Plan { qualities: [1, 1, 1, 1, 1], stall: 0s }
@@ -75,14 +68,21 @@ fn film() -> List<Chunk> {
   List.filled(40, Chunk { duration: 4s, sizes: [150_000, 375_000, 600_000, 1_200_000, 2_200_000] })
 }
 
-// Has finished downloads of the film with these totals.
-fn after(downloads: [(Int, Duration)], options: Options = Options {}) -> Chooser {
+// Has finished the film's first chunks with these totals, and then consumed this much. Each was at
+// `quality`, or else at its own choice. No download is running.
+fn film_after_downloads(
+  totals: [(Int, Duration)],
+  options: Options = Options {},
+  quality: Quality? = none,
+  consumed: Duration = 0s,
+) -> Chooser {
   var chooser = Chooser(film(), options)
-  for (bytes, elapsed) in downloads {
-    _ = chooser.start()
+  for (bytes, elapsed) in totals {
+    _ = if quality is some(named) { chooser.start_at(named) } else { chooser.start() }
     chooser.finish(bytes, elapsed)
   }
 
+  chooser.consume(consumed)
   chooser
 }
 
@@ -100,11 +100,11 @@ test "a cached first chunk doesn't crush the forecast" {
 
 test "a run of cached chunks in mid-stream doesn't crush the forecast" {
   times = [4.4s, 4.4s, 4.4s, 1ms, 1ms, 1ms, 1ms, 1ms, 4.4s]
-  expect after(times.map(elapsed => (2_200_000, elapsed))).throughput() == 500_000
+  expect film_after_downloads(times.map(elapsed => (2_200_000, elapsed))).throughput() == 500_000
 }
 
 test "a cached chunk can be kept out of the forecast, unless time has been reported for it" {
-  var chooser = after([(500_000, 1s), (2_200_000, 0s)])
+  var chooser = film_after_downloads([(500_000, 1s), (2_200_000, 0s)])
   expect chooser.throughput() == 500_000 and chooser.buffered() == 8s
 
   _ = chooser.start()
@@ -114,16 +114,16 @@ test "a cached chunk can be kept out of the forecast, unless time has been repor
 
 test "a forecast that's above the slowest download keeps its whole discount" {
   fast = (1_000_000, 1s)
-  expect after([fast, fast, fast, (500_000, 1s)]).throughput() == 765_625
+  expect film_after_downloads([fast, fast, fast, (500_000, 1s)]).throughput() == 765_625
 }
 
 test "a link that collapses is forecast at its slowest download" {
-  expect after([(1_000_000, 1s), (500_000, 10s)]).throughput() == 50_000
+  expect film_after_downloads([(1_000_000, 1s), (500_000, 10s)]).throughput() == 50_000
 }
 
 test "a canceled or abandoned download can be the slowest, and a silent one leaves no limit" {
   (first_took, bytes, elapsed, forecast) = each((1ms, 200_000, 3s, 66_666), (1s, 0, 4s, 40_000))
-  var chooser = after([(1_000_000, first_took)])
+  var chooser = film_after_downloads([(1_000_000, first_took)])
   _ = chooser.start()
   chooser.consume(elapsed)
   chooser.report(bytes, elapsed)
@@ -136,7 +136,7 @@ test "a canceled or abandoned download can be the slowest, and a silent one leav
 
 test "a download that has been forgotten isn't the slowest" {
   downloads = [(10_000, 1s), (1_000_000, 1s), (1_000_000, 1s), (500_000, 10s)]
-  expect after(downloads, Options { history: 2 }).throughput() == 50_000
+  expect film_after_downloads(downloads, Options { history: 2 }).throughput() == 50_000
 }
 
 test "a full buffer is waited on" {
@@ -288,36 +288,39 @@ test "stalls that are too long for a Duration still aren't taken to be equal" {
   expect chooser.plan() == Plan { qualities: [0, 0], stall: (1 << 60) * 1us }
 }
 
-// Has `buffered` left, and is fetching the stream's last chunk at 800 kB.
-fn on_last_chunk(buffered: Duration, options: Options = Options {}) -> Chooser {
-  var chooser = Chooser(video(11), options)
-  for _ in 0..10 { _ = chooser.fetch(8_000_000) }
-  expect chooser.start()?.size == 800_000
-  chooser.consume(chooser.buffered() - buffered)
+// Has just asked for chunk 1, which is the stream's last, at the last of these sizes. It has played
+// two seconds, has `buffered` left, and forecasts 1,000,000.
+fn fetching_last_chunk(
+  sizes: List<Int>,
+  buffered: Duration,
+  options: Options = Options {},
+) -> Chooser {
+  var chooser = Chooser([2s + buffered, 2s].map(duration => Chunk { duration, sizes }), options)
+  _ = chooser.start_at(sizes.size - 1)
+  chooser.finish(1_000_000, 1s)
+  chooser.consume(2s)
+  _ = chooser.start_at(sizes.size - 1)
   chooser
 }
 
 test "a download that would stall is swapped for the best one that wouldn't" {
-  var chooser = on_last_chunk(4.5s)
+  var chooser = fetching_last_chunk(video_sizes, 4.5s)
   chooser.report(225_000, 4.6s)
-  smallest = Request { chunk: 10, quality: 0, size: 200_000 }
+  smallest = Request { chunk: 1, quality: 0, size: 200_000 }
   expect chooser.advice() == Advice { replacement: smallest, finishes_in: 4.1s, instead_of: 11.5s }
 
   // If the link had been silent at first, it's now going faster than its average.
-  chooser = on_last_chunk(4.5s)
+  chooser = fetching_last_chunk(video_sizes, 4.5s)
   chooser.report(0, 3s)
   chooser.report(300_000, 6s)
-  middle = Request { chunk: 10, quality: 1, size: 400_000 }
+  middle = Request { chunk: 1, quality: 1, size: 400_000 }
   expect chooser.advice() == Advice { replacement: middle, finishes_in: 4.1s, instead_of: 5s }
 }
 
 test "a replacement has to be in time after its delay too" {
   sizes: List<Int> = [200_000, 400_000, 1_600_000]
   (buffered, quality, finishes_in) = each((4.05s, 0, 2.1s), (4.1s - 1us, 0, 2.1s), (4.1s, 1, 4.1s))
-  var chooser = Chooser([Chunk { duration: buffered, sizes }, Chunk { duration: 2s, sizes }])
-  _ = chooser.start_at(2)
-  chooser.finish(1_600_000, 200ms)
-  _ = chooser.start_at(2)
+  var chooser = fetching_last_chunk(sizes, buffered)
   chooser.report(500_000, 5.1s)
   replacement = Request { chunk: 1, quality, size: sizes[quality] }
   expect chooser.advice() == Advice { replacement, finishes_in, instead_of: 11s }
@@ -325,24 +328,24 @@ test "a replacement has to be in time after its delay too" {
 
 test "restart_delay decides which replacement is in time, and whether any is sooner" {
   (restart_delay, quality, finishes_in) = each((0s, 1, 4s), (500ms, 1, 4.5s), (501ms, 0, 2.501s))
-  var chooser = on_last_chunk(4.5s, Options { restart_delay })
+  var chooser = fetching_last_chunk(video_sizes, 4.5s, Options { restart_delay })
   chooser.report(0, 3s)
   chooser.report(300_000, 6s)
   expect chooser.advice() is some(advice)
     and advice.replacement.quality == quality
     and advice.finishes_in == finishes_in
 
-  chooser = on_last_chunk(4.5s, Options { restart_delay: 3s })
+  chooser = fetching_last_chunk(video_sizes, 4.5s, Options { restart_delay: 3s })
   chooser.report(0, 3s)
   chooser.report(300_000, 6s)
   expect chooser.advice() is none
 }
 
 test "abandoning starts the replacement from nothing, and buffers no time" {
-  var chooser = on_last_chunk(2s)
+  var chooser = fetching_last_chunk(video_sizes, 2s)
   chooser.report(0, 2s)
-  expect chooser.abandon_if_slow() == Request { chunk: 10, quality: 0, size: 200_000 }
-  expect chooser.buffered() == 2s and chooser.throughput() < 1_000_000
+  expect chooser.abandon_if_slow() == Request { chunk: 1, quality: 0, size: 200_000 }
+  expect chooser.buffered() == 2s and chooser.throughput() == 111_111
 
   // There's nothing smaller to go to.
   chooser.report(0, 1m)
@@ -352,7 +355,7 @@ test "abandoning starts the replacement from nothing, and buffers no time" {
 }
 
 test "a download that will just be in time is kept" {
-  var chooser = on_last_chunk(4s)
+  var chooser = fetching_last_chunk(video_sizes, 4s)
   chooser.report(400_000, 4.1s)
   expect chooser.advice() is none
   chooser.consume(1us)
@@ -361,11 +364,11 @@ test "a download that will just be in time is kept" {
 
 test "a late download is kept if its replacement would only tie with it" {
   // At 100 kB a second, the smallest size takes 2 seconds, after a delay of 100 ms.
-  var chooser = on_last_chunk(0s)
+  var chooser = fetching_last_chunk(video_sizes, 0s)
   chooser.report(590_000, 6s)
   expect chooser.advice() is none
 
-  chooser = on_last_chunk(0s)
+  chooser = fetching_last_chunk(video_sizes, 0s)
   chooser.report(589_900, 5.999s)
   expect chooser.advice()?.instead_of == 2.101s
 }
@@ -392,7 +395,7 @@ test "a download that's past its listed size is kept, even if there's an empty s
 test "a silent download has its grace, and half of the buffer" {
   (buffered, grace, patience) =
     each((0s, 500ms, 500ms), (8s, 500ms, 8s), (0s, 20ms, 20ms), (8s, 9s, 9s))
-  var chooser = on_last_chunk(buffered, Options { grace, restart_delay: 10ms })
+  var chooser = fetching_last_chunk(video_sizes, buffered, Options { grace, restart_delay: 10ms })
   chooser.report(0, patience - 1us)
   expect chooser.advice() is none
   chooser.report(0, patience)
@@ -424,19 +427,10 @@ test "a late download is replaced whenever some size would be in time" (
   }
 }
 
-// Has `buffered` left, and has just asked for the last of these sizes, for the stream's last chunk.
-fn fetching(sizes: List<Int>, buffered: Duration, options: Options) -> Chooser {
-  var chooser = Chooser([buffered, 2s].map(duration => Chunk { duration, sizes }), options)
-  _ = chooser.start_at(sizes.size - 1)
-  chooser.finish(1_000_000, 1s)
-  _ = chooser.start_at(sizes.size - 1)
-  chooser
-}
-
 test "the wait for a download's first byte isn't taken for a slow link" {
   // The link answers after a second, and then carries 100 kB a second. So this download is just in
   // time, and starting the smaller one halfway through it would stall for 300 ms.
-  var chooser = fetching([80_000, 200_000], 3s, Options { restart_delay: 1s })
+  var chooser = fetching_last_chunk([80_000, 200_000], 3s, Options { restart_delay: 1s })
   for at, bytes in [0, 0, 50_000, 100_000, 150_000] {
     chooser.consume(500ms)
     chooser.report(bytes, (at + 1) * 500ms)
@@ -445,7 +439,7 @@ test "the wait for a download's first byte isn't taken for a slow link" {
 }
 
 test "a replacement isn't abandoned before it was due to begin arriving" {
-  var chooser = fetching([20_000, 100_000, 4_000_000], 6s, Options { restart_delay: 2s })
+  var chooser = fetching_last_chunk([20_000, 100_000, 4_000_000], 6s, Options { restart_delay: 2s })
   chooser.consume(3s)
   chooser.report(100_000, 3s)
   expect chooser.advice()?.finishes_in == 3s
@@ -476,7 +470,8 @@ test "on a steady link, advice is right about what would really happen" (
   var requested = 0, arrival = wait + sizes[2] / 1_000, now = Int(link.timer_ticks)
   runs_dry = arrival * each(0, 80, 95, 100) / 100
 
-  var chooser = fetching(sizes, runs_dry * tick, Options { restart_delay, grace: each(0s, 500ms) })
+  var chooser =
+    fetching_last_chunk(sizes, runs_dry * tick, Options { restart_delay, grace: each(0s, 500ms) })
   while now < arrival {
     chooser.consume(min(link.timer_ticks * tick, chooser.buffered()))
     chooser.report(max(now - requested - wait, 0) * 1_000, (now - requested) * tick)
@@ -526,28 +521,22 @@ const moved = Seek { jumped: false, dropped_download: false }
 const jumped = Seek { jumped: true, dropped_download: false }
 const dropped = Seek { jumped: true, dropped_download: true }
 
-// Stands at 6s of the film, with 14s buffered, a forecast of 1,000,000 and no download running.
-fn between_chunks() -> Chooser {
-  var chooser = Chooser(film())
-  for _ in 0..5 {
-    _ = chooser.start_at(3)
-    chooser.finish(1_200_000, 1.2s)
-  }
-
-  chooser.consume(6s)
-  chooser
+// Stands at 6s of the film, with 14s buffered and a forecast of 1,000,000. Chunk 4 was at quality
+// 3, and no download is running.
+fn film_before_chunk_5() -> Chooser {
+  film_after_downloads(List.filled(5, (1_200_000, 1.2s)), quality: 3, consumed: 6s)
 }
 
-// The same, but it's fetching chunk 5.
-fn playing() -> Chooser {
-  var chooser = between_chunks()
+// The same, but it has had 900,000 bytes of chunk 5, at quality 4, in a second.
+fn film_fetching_chunk_5() -> Chooser {
+  var chooser = film_before_chunk_5()
   _ = chooser.start_at(4)
   chooser.report(900_000, 1s)
   chooser
 }
 
 test "a seek within the buffer only moves playback" {
-  var chooser = playing()
+  var chooser = film_fetching_chunk_5()
   expect chooser.seek(16s) == moved
   expect chooser.consumed() == 16s and chooser.downloaded() == 20s and chooser.buffered() == 4s
   expect chooser.seek(20s) == moved and chooser.buffered() == 0s
@@ -556,7 +545,7 @@ test "a seek within the buffer only moves playback" {
 }
 
 test "a jump drops the download, and buffers its chunk from the target on" {
-  var chooser = playing()
+  var chooser = film_fetching_chunk_5()
   expect chooser.seek(103s) == dropped
   expect chooser.consumed() == 103s and chooser.downloaded() == 103s
   expect chooser.report(1_000_000, 1.1s) fails :not_downloading
@@ -574,13 +563,13 @@ test "a plan counts only the part of a chunk that's after a jump's target" {
     (103.9s, Plan { qualities: [0, 0, 3, 3, 3], stall: 200ms }),
   )
 
-  var chooser = playing()
+  var chooser = film_fetching_chunk_5()
   _ = chooser.seek(target)
   expect chooser.plan() == plan
 }
 
 test "a jump into the chunk that's being fetched keeps its download, and its progress" {
-  var chooser = playing()
+  var chooser = film_fetching_chunk_5()
   expect chooser.seek(22s) == jumped
   replacement = Request { chunk: 5, quality: 0, size: 150_000 }
   expect chooser.advice() == Advice { replacement, finishes_in: 250ms, instead_of: 1.3s }
@@ -590,7 +579,7 @@ test "a jump into the chunk that's being fetched keeps its download, and its pro
 }
 
 test "a download that a jump kept can be finished by its request" {
-  var chooser = between_chunks()
+  var chooser = film_before_chunk_5()
   request = chooser.start()
   expect request == Request { chunk: 5, quality: 4, size: 2_200_000 }
   expect chooser.seek(22s) == jumped
@@ -598,21 +587,18 @@ test "a download that a jump kept can be finished by its request" {
   expect chooser.buffered() == 2s
 }
 
-// Has finished twelve chunks of the film, and stands at 25s.
-fn at_25_seconds(options: Options = Options {}) -> Chooser {
-  var chooser = after(List.filled(12, (1_000_000, 1s)), options)
-  chooser.consume(25s)
-  chooser
-}
+// These take the end of the film's buffer to 48s.
+const twelve_downloads: List<(Int, Duration)> = List.filled(12, (1_000_000, 1s))
 
 test "by default, nothing that has been played is held" {
-  var chooser = at_25_seconds()
-  expect chooser.seek(25s) == moved and chooser == at_25_seconds()
+  before = film_after_downloads(twelve_downloads, consumed: 25s)
+  var chooser = copy before
+  expect chooser.seek(25s) == moved and chooser == before
   expect chooser.seek(each(24s, 25s - 1us)) == jumped and chooser.start()?.chunk == 6
 }
 
 test "played time is held for keep_behind, but not from before the last jump" {
-  var chooser = at_25_seconds(Options { keep_behind: 10s })
+  var chooser = film_after_downloads(twelve_downloads, Options { keep_behind: 10s }, consumed: 25s)
   expect chooser.wait() == 0s
   expect chooser.seek(15s) == moved and chooser.buffered() == 33s and chooser.wait() == 3s
   expect chooser.seek(14s) == jumped and chooser.start()?.chunk == 3
@@ -623,27 +609,28 @@ test "played time is held for keep_behind, but not from before the last jump" {
 }
 
 test "keep_behind counts from the furthest place that playback has stood, even by a seek" {
-  var chooser = at_25_seconds(Options { keep_behind: 10s })
+  var chooser = film_after_downloads(twelve_downloads, Options { keep_behind: 10s }, consumed: 25s)
   expect chooser.seek(40s) == moved and chooser.seek(30s) == moved
   chooser.consume(2s)
   expect chooser.seek(30s) == moved and chooser.seek(30s - 1us) == jumped
 }
 
 test "a replay from what's held leaves a downloaded stream downloaded" {
-  var chooser = after(List.filled(40, (1_000_000, 1s)), Options { keep_behind: (1 << 60) * 1us })
+  var chooser =
+    film_after_downloads(List.filled(40, (1_000_000, 1s)), Options { keep_behind: (1 << 60) * 1us })
   chooser.consume(160s)
   expect chooser.seek(0s) == moved and chooser.buffered() == 160s and chooser.start() is none
 }
 
 test "a seek outside the stream is refused, and changes nothing" {
-  var chooser = playing()
+  var chooser = film_fetching_chunk_5()
   target = each(-1us, 160s + 1us)
   expect chooser.seek(target) fails OutsideStream { target, length: 160s }
-  expect chooser == playing()
+  expect chooser == film_fetching_chunk_5()
 }
 
 test "after a jump to its end, the stream counts as downloaded until a jump back" {
-  var chooser = playing()
+  var chooser = film_fetching_chunk_5()
   expect chooser.seek(160s) == dropped
   expect chooser.is_downloaded() and chooser.plan() is none and chooser.start() is none
   expect chooser.seek(0s) == jumped and not chooser.is_downloaded()
@@ -651,34 +638,34 @@ test "after a jump to its end, the stream counts as downloaded until a jump back
   expect chooser.throughput() == 1_000_000
 }
 
-fn lasting(durations: [Duration]) -> Chooser {
+fn new_with_durations(durations: [Duration]) -> Chooser {
   Chooser(durations.map(duration => Chunk { duration, sizes: [100] }))
 }
 
 test "a jump doesn't pass over a chunk of no duration at its target" {
-  var chooser = lasting([4s, 0s, 4s])
+  var chooser = new_with_durations([4s, 0s, 4s])
   expect chooser.seek(4s) == jumped and chooser.start()?.chunk == 1
   expect chooser.seek(5s) == dropped and chooser.start()?.chunk == 2
 
-  chooser = lasting([4s, 0s, 0s])
+  chooser = new_with_durations([4s, 0s, 0s])
   expect chooser.seek(4s) == jumped and chooser.start()?.chunk == 1
   chooser.finish(100, 1s)
   expect chooser.seek(4s) == moved and chooser.start()?.chunk == 2
 }
 
 test "the shortest and the longest streams can be sought in" {
-  var chooser = lasting([])
+  var chooser = new_with_durations([])
   expect chooser.seek(0s) == moved and chooser.is_downloaded()
 
   longest = (1 << 60) * 1us
-  chooser = lasting([longest])
+  chooser = new_with_durations([longest])
   expect chooser.seek(longest - 1us) == jumped and chooser.start()?.chunk == 0
   chooser.finish(100, 1s)
   expect chooser.downloaded() == longest and chooser.buffered() == 1us
 }
 
 test "dragging the slider leaves the forecast alone" {
-  var chooser = playing()
+  var chooser = film_fetching_chunk_5()
   for (target, chunk) in [(40s, 10), (60s, 15), (80s, 20), (100s, 25), (120s, 30), (140s, 35)] {
     expect chooser.seek(target) == dropped and chooser.start()?.chunk == chunk
     chooser.report(0, 80ms)
@@ -710,7 +697,7 @@ test "after a jump into a chunk, the reserve still shrinks to what's left after 
 }
 
 test "a cap limits plans and requests, and leaves the buffer and the forecast alone" {
-  var chooser = between_chunks()
+  var chooser = film_before_chunk_5()
   expect chooser.plan()?.qualities == [4, 4, 4, 4, 4]
   chooser.set_cap(2)
   expect chooser.buffered() == 14s and chooser.throughput() == 1_000_000
@@ -719,7 +706,7 @@ test "a cap limits plans and requests, and leaves the buffer and the forecast al
 }
 
 test "a cap can be changed or lifted, and a negative one is refused" {
-  var chooser = between_chunks()
+  var chooser = film_before_chunk_5()
   for (cap, quality) in [(0, 0), (4, 4), (99, 4), (Int.max_value(), 4), (1, 1)] {
     chooser.set_cap(cap)
     expect chooser.plan()?.qualities == List<Quality>.filled(5, quality)
@@ -730,7 +717,7 @@ test "a cap can be changed or lifted, and a negative one is refused" {
 }
 
 test "a running download carries on above a new cap" {
-  var chooser = between_chunks()
+  var chooser = film_before_chunk_5()
   expect chooser.start() == Request { chunk: 5, quality: 4, size: 2_200_000 }
   chooser.report(900_000, 1s)
   chooser.set_cap(1)
@@ -741,7 +728,7 @@ test "a running download carries on above a new cap" {
 }
 
 test "a plan keeps to a new cap, though it's for a chunk that's being fetched above it" {
-  var chooser = between_chunks()
+  var chooser = film_before_chunk_5()
   request = chooser.start()
   expect request == Request { chunk: 5, quality: 4, size: 2_200_000 }
   chooser.report(2_000_000, 2s)
@@ -753,7 +740,7 @@ test "a plan keeps to a new cap, though it's for a chunk that's being fetched ab
 }
 
 test "a quality that's named isn't capped, but its replacement is" {
-  var chooser = between_chunks()
+  var chooser = film_before_chunk_5()
   chooser.set_cap(1)
   expect chooser.start_at(4) == Request { chunk: 5, quality: 4, size: 2_200_000 }
   chooser.consume(11s)
@@ -767,7 +754,7 @@ test "a quality that's named isn't capped, but its replacement is" {
 }
 
 test "a cap lasts through a seek" {
-  var chooser = between_chunks()
+  var chooser = film_before_chunk_5()
   chooser.set_cap(2)
   _ = chooser.seek(103s)
   expect chooser.plan() == Plan { qualities: [0, 2, 2, 2, 2], stall: 150ms }
@@ -816,7 +803,7 @@ test "a plan that has to go above the cap may also do so for a chunk that didn't
 test "a replacement is only above the cap if it's smaller, and none within it would be in time" {
   // At 100 kB a second, the first two sizes would take 3.1s and 1.1s with their delay.
   (buffered, quality) = each((3.1s, 0), (3.1s - 1us, 1))
-  var chooser = fetching([300_000, 100_000, 4_000_000], buffered, Options {})
+  var chooser = fetching_last_chunk([300_000, 100_000, 4_000_000], buffered)
   chooser.set_cap(0)
   chooser.report(400_000, 4.1s)
   expect chooser.abandon_if_slow()?.quality == quality
@@ -836,9 +823,9 @@ fn Chooser.cancel_after_silence(edit self) {
   @cancel()
 }
 
-// The film's worst quality is cached. The only download to be measured was silent, and chunk 8 is
-// next.
-fn spoiled() -> Chooser {
+// The film's worst quality is cached. The only download to be measured was silent, and four cached
+// chunks have finished since. Chunk 8 is next.
+fn film_with_forecast_of_1() -> Chooser {
   var chooser = Chooser(film())
   chooser.take_from_cache(0, 3)
   expect chooser.start() == Request { chunk: 4, quality: 2, size: 600_000 }
@@ -850,7 +837,7 @@ fn spoiled() -> Chooser {
 }
 
 test "a failed download is forgotten after `history` cached chunks" {
-  var chooser = spoiled()
+  var chooser = film_with_forecast_of_1()
   chooser.take_from_cache(8, 8)
   expect chooser.throughput() == 125_000
   expect chooser.plan() == Plan { qualities: [2, 2, 3, 3, 3], stall: 0s }
@@ -858,7 +845,7 @@ test "a failed download is forgotten after `history` cached chunks" {
 }
 
 test "unmeasured chunks are counted from the last download that went into the forecast" {
-  var chooser = spoiled()
+  var chooser = film_with_forecast_of_1()
   _ = chooser.start()
   chooser.cancel_after_silence()
   chooser.take_from_cache(8, 11)
@@ -868,7 +855,7 @@ test "unmeasured chunks are counted from the last download that went into the fo
 }
 
 test "a jump, or a cancel that took no time, leaves the count of unmeasured chunks alone" {
-  var chooser = spoiled()
+  var chooser = film_with_forecast_of_1()
   _ = chooser.start()
   chooser.cancel()
   _ = chooser.start()
@@ -879,7 +866,7 @@ test "a jump, or a cancel that took no time, leaves the count of unmeasured chun
 }
 
 test "unmeasured chunks leave a forecast that isn't under first_guess" {
-  var chooser = between_chunks()
+  var chooser = film_before_chunk_5()
   for _ in 0..6 {
     _ = chooser.start()
     chooser.finish(2_200_000, 0s)
@@ -900,9 +887,8 @@ test "a slow download is forgotten after `history` empty chunks" {
   expect chooser.throughput() == 125_000 and chooser.plan()?.qualities == [1, 1, 1, 1, 1]
 }
 
-// Has asked for the first chunk of a stream whose worst quality is tiny, on a link that answers
-// late.
-fn far_away() -> Chooser {
+// Has asked for the first chunk, of 20,000 bytes, and expects the link to answer in 300 ms.
+fn fetching_tiny_first_chunk() -> Chooser {
   chunks = List.filled(40, Chunk { duration: 4s, sizes: [20_000, 2_200_000] })
   var chooser = Chooser(chunks, Options { restart_delay: 300ms })
   _ = chooser.start()
@@ -910,7 +896,7 @@ fn far_away() -> Chooser {
 }
 
 test "a wait is left out of the forecast, and added to a plan" {
-  var chooser = far_away()
+  var chooser = fetching_tiny_first_chunk()
   chooser.report(0, 300ms)
   chooser.finish(20_000, 300_200us)
   expect chooser.throughput() == 100_000_000
@@ -920,7 +906,7 @@ test "a wait is left out of the forecast, and added to a plan" {
 }
 
 test "a silence that isn't reported is taken for a slow link" {
-  var chooser = far_away()
+  var chooser = fetching_tiny_first_chunk()
   chooser.finish(20_000, 300_200us)
   expect chooser.throughput() == 66_622 and chooser.plan()?.qualities == [0, 0, 0, 0, 0]
   _ = chooser.seek(100s)
@@ -1032,7 +1018,7 @@ test "unmeasured chunks don't clear the long wait of a forecast that isn't under
 }
 
 test "a late finish or cancel of a dropped download isn't taken as the next one's" {
-  var chooser = between_chunks()
+  var chooser = film_before_chunk_5()
   late = chooser.start()
   expect late == Request { chunk: 5, quality: 4, size: 2_200_000 } and chooser.seek(100s) == dropped
   request = chooser.start()
@@ -1048,7 +1034,7 @@ test "a late finish or cancel of a dropped download isn't taken as the next one'
 }
 
 test "a late report of an abandoned download isn't taken as its replacement's" {
-  var chooser = between_chunks()
+  var chooser = film_before_chunk_5()
   first = chooser.start()
   chooser.consume(11s)
   chooser.report(750_000, 3.1s, first)
@@ -1061,18 +1047,18 @@ test "a late report of an abandoned download isn't taken as its replacement's" {
 }
 
 test "a call that names another chunk or quality is refused, whatever its totals" {
-  var chooser = playing()
+  var chooser = film_fetching_chunk_5()
   (chunk, quality) = each((4, 4), (6, 4), (5, 3), (5, 5))
   other = Request { chunk, quality, size: 2_200_000 }
   bytes = each(-1, 0, 2_200_000)
   expect chooser.report(bytes, 2s, other) fails :request_not_running
   expect chooser.finish(bytes, 2s, other) fails :request_not_running
   expect chooser.cancel(other) fails :request_not_running
-  expect chooser == playing()
+  expect chooser == film_fetching_chunk_5()
 }
 
 test "a call that names the running chunk and quality works like one that names nothing" {
-  var named = playing(), plain = playing()
+  var named = film_fetching_chunk_5(), plain = film_fetching_chunk_5()
   request = Request { chunk: 5, quality: 4, size: each(2_200_000, 0) }
   expect named.report(1, 2s, request) fails :progress_went_back
   named.report(1_000_000, 2s, request)
@@ -1103,15 +1089,18 @@ test "advice is quick for a late download that's already at its smallest size" {
 type Few = Int where 0 <= it <= 3
 data SmallChunk { seconds: Few, megabytes: [Few; 3] }
 
+fn chunks_from(listed: [SmallChunk]) -> List<Chunk> {
+  listed.map(chunk => Chunk {
+    duration: chunk.seconds * 1s,
+    sizes: chunk.megabytes.map(size => size * 1_000_000),
+  })
+}
+
 test "after a jump, plans and advice are those of a stream that was cut at the target" (
   listed: [SmallChunk; 8],
   tenths: u8,
 ) {
-  chunks = listed.map(chunk => Chunk {
-    duration: chunk.seconds * 1s,
-    sizes: chunk.megabytes.map(size => size * 1_000_000),
-  })
-
+  chunks = chunks_from(listed)
   target = tenths % (listed.sum(chunk => chunk.seconds * 10) + 1) * 100ms
   starts = starts_of(chunks)
   first = first_wanted(starts, target)
@@ -1135,11 +1124,7 @@ test "a cap that's been lifted leaves the plans and advice of a chooser that nev
   listed: [SmallChunk; 8],
   tenths: [u8; 8],
 ) {
-  chunks = listed.map(chunk => Chunk {
-    duration: chunk.seconds * 1s,
-    sizes: chunk.megabytes.map(size => size * 1_000_000),
-  })
-
+  chunks = chunks_from(listed)
   var plain = Chooser(chunks), lifted = Chooser(chunks)
   lifted.set_cap(0)
   lifted.set_cap(each(2, 3))
