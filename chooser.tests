@@ -1,27 +1,16 @@
-const video_sizes: List<Int> = [200_000, 400_000, 800_000]
-
-// Chunks of two seconds, at 100, 200 and 400 kB a second.
-fn video(count: Size) -> List<Chunk> {
-  List.filled(count, Chunk { duration: 2s, sizes: video_sizes })
-}
-
-// Downloads the next chunk at a steady rate while the buffer plays, and returns its quality.
-fn Chooser.fetch(edit self, bytes_per_second: Int) -> Quality {
-  @consume(@wait())
-  request = @start() else panic("the test's stream is too short")
-  elapsed = 1s * request.size / bytes_per_second
-  @consume(min(elapsed, @buffered()))
-  @finish(request.size, elapsed)
-  request.quality
+import ./tests/helpers {
+  SmallChunk, SteadyLink, chunks_from, dropped, fetch, fetching_last_chunk, film,
+  film_after_downloads, film_before_chunk_5, film_fetching_chunk_5, first_wanted, jumped, moved,
+  starts_of, tick, video, video_sizes,
 }
 
 test "a stream starts small, and climbs to the best quality on a fast link" {
   var chooser = Chooser(video(4))
   expect chooser.plan()?.stall == 1.6s
-  expect chooser.fetch(1_000_000) == 0
+  expect fetch(edit chooser, 1_000_000) == 0
   expect chooser.throughput() == 1_000_000 and chooser.buffered() == 2s
   expect chooser.plan() == Plan { qualities: [2, 2, 2], stall: 0s }
-  for _ in 0..3 { expect chooser.fetch(1_000_000) == 2 }
+  for _ in 0..3 { expect fetch(edit chooser, 1_000_000) == 2 }
 
   expect chooser.is_downloaded() and chooser.plan() is none and chooser.start() is none
   expect chooser.downloaded() == 8s and chooser.consumed() == 2.4s and chooser.buffered() == 5.6s
@@ -34,116 +23,11 @@ test "a stream begins with its smallest size, even if larger ones round to the s
   expect chooser.start() == Request { chunk: 0, quality: 1, size: 1_001 }
 }
 
-test "the same link gets a lower quality after the forecast has been wrong" {
-  // At the default cost, a switch for just the last chunk would never pay.
-  options = Options { switch_cost: 0 }
-  var steady = Chooser(video(3), options), erratic = Chooser(video(3), options)
-  for elapsed in [500ms, 500ms] {
-    _ = steady.start_at(0)
-    steady.finish(200_000, elapsed)
-  }
-
-  for elapsed in [100ms, 900ms] {
-    _ = erratic.start_at(0)
-    erratic.finish(200_000, elapsed)
-  }
-
-  steady.consume(2s)
-  erratic.consume(2s)
-  expect steady.throughput() == 400_000 and erratic.throughput() == 222_222
-  expect steady.plan() == Plan { qualities: [2], stall: 0s }
-  expect erratic.plan() == Plan { qualities: [1], stall: 0s }
-}
-
-test "errors lower the forecast, though the plan for a lower forecast may start higher" {
-  steady = film_after_downloads([(150_000, 1s), (150_000, 1s)], quality: 0, consumed: 4s)
-  erratic = film_after_downloads([(150_000, 900ms), (150_000, 1.1s)], quality: 0, consumed: 4s)
-  expect steady.throughput() == 150_000 and erratic.throughput() == 136_363
-  expect steady.plan() == Plan { qualities: [0, 0, 2, 2, 2], stall: 0s }
-  expect erratic.plan() == Plan { qualities: [1, 1, 1, 1, 1], stall: 0s }
-}
-
-// Forty chunks of four seconds, from 37.5 to 550 kB a second.
-fn film() -> List<Chunk> {
-  List.filled(40, Chunk { duration: 4s, sizes: [150_000, 375_000, 600_000, 1_200_000, 2_200_000] })
-}
-
-// Has finished the film's first chunks with these totals, and then consumed this much. Each was at
-// `quality`, or else at its own choice. No download is running.
-fn film_after_downloads(
-  totals: [(Int, Duration)],
-  options: Options = Options {},
-  quality: Quality? = none,
-  consumed: Duration = 0s,
-) -> Chooser {
-  var chooser = Chooser(film(), options)
-  for (bytes, elapsed) in totals {
-    _ = if quality is some(named) { chooser.start_at(named) } else { chooser.start() }
-    chooser.finish(bytes, elapsed)
-  }
-
-  chooser.consume(consumed)
-  chooser
-}
-
-test "a cached first chunk doesn't crush the forecast" {
-  var chooser = Chooser(film())
-  expect chooser.start()?.quality == 0
-  chooser.finish(150_000, 1ms)
-  expect chooser.throughput() == 150_000_000
-  expect chooser.start()?.quality == 4
-  chooser.consume(4s)
-  chooser.finish(2_200_000, 4.4s)
-  expect chooser.throughput() == 500_000
-  expect chooser.plan() == Plan { qualities: [3, 3, 3, 3, 3], stall: 0s }
-}
-
-test "a run of cached chunks in mid-stream doesn't crush the forecast" {
-  times = [4.4s, 4.4s, 4.4s, 1ms, 1ms, 1ms, 1ms, 1ms, 4.4s]
-  expect film_after_downloads(times.map(elapsed => (2_200_000, elapsed))).throughput() == 500_000
-}
-
-test "a cached chunk can be kept out of the forecast, unless time has been reported for it" {
-  var chooser = film_after_downloads([(500_000, 1s), (2_200_000, 0s)])
-  expect chooser.throughput() == 500_000 and chooser.buffered() == 8s
-
-  _ = chooser.start()
-  chooser.report(2_200_000, 1ms)
-  expect chooser.finish(2_200_000, 0s) fails :progress_went_back
-}
-
-test "a forecast that's above the slowest download keeps its whole discount" {
-  fast = (1_000_000, 1s)
-  expect film_after_downloads([fast, fast, fast, (500_000, 1s)]).throughput() == 765_625
-}
-
-test "a link that collapses is forecast at its slowest download" {
-  expect film_after_downloads([(1_000_000, 1s), (500_000, 10s)]).throughput() == 50_000
-}
-
-test "a canceled or abandoned download can be the slowest, and a silent one leaves no limit" {
-  (first_took, bytes, elapsed, forecast) = each((1ms, 200_000, 3s, 66_666), (1s, 0, 4s, 40_000))
-  var chooser = film_after_downloads([(1_000_000, first_took)])
-  _ = chooser.start()
-  chooser.consume(elapsed)
-  chooser.report(bytes, elapsed)
-
-  var canceled = copy chooser
-  canceled.cancel()
-  expect canceled.throughput() == forecast
-  expect chooser.abandon_if_slow() is not none and chooser.throughput() == forecast
-}
-
-test "a download that has been forgotten isn't the slowest" {
-  downloads = [(10_000, 1s), (1_000_000, 1s), (1_000_000, 1s), (500_000, 10s)]
-  expect film_after_downloads(downloads, Options { history: 2 }).throughput() == 50_000
-}
-
 test "a full buffer is waited on" {
   var chooser = Chooser(video(9), Options { max_buffer: 3s, reserve: 1s })
-  _ = chooser.fetch(2_000_000)
+  _ = fetch(edit chooser, 2_000_000)
   expect chooser.wait() == 0s
-  _ = chooser.fetch(2_000_000)
+  _ = fetch(edit chooser, 2_000_000)
   expect chooser.buffered() == 3.6s and chooser.wait() == 600ms
 }
 
@@ -157,16 +41,6 @@ test "wait isn't shortened to avoid a stall, but the plan shows it, and the call
   chooser.finish(100_000, 1s)
   expect chooser.wait() == 30s and chooser.plan() == Plan { qualities: [0], stall: 10s }
   expect chooser.start() == Request { chunk: 1, quality: 0, size: 4_000_000 }
-}
-
-test "a canceled download is asked for again, and slows the forecast" {
-  var chooser = Chooser(video(4))
-  _ = chooser.fetch(1_000_000)
-  expect chooser.start() == Request { chunk: 1, quality: 2, size: 800_000 }
-  chooser.report(0, 3s)
-  chooser.cancel()
-  expect chooser.buffered() == 2s
-  expect chooser.start() == Request { chunk: 1, quality: 0, size: 200_000 }
 }
 
 test "switches are counted from the last chunk that finished, and not one that was canceled" {
@@ -183,14 +57,6 @@ test "switches are counted from the last chunk that finished, and not one that w
   _ = chooser.start_at(canceled)
   chooser.cancel()
   expect chooser.plan()?.qualities == copy qualities[..]
-}
-
-test "a chunk may be smaller or larger than it was listed, and an empty one isn't measured" {
-  var chooser = Chooser(video(1))
-  _ = chooser.start()
-  (bytes, throughput) = each((0, 125_000), (7, 7), (900_000, 900_000))
-  chooser.finish(bytes, 1s)
-  expect chooser.buffered() == 2s and chooser.throughput() == throughput
 }
 
 test "calls that are out of turn or out of range are refused" {
@@ -232,8 +98,8 @@ test "a switch has to cost less than a plan can earn" {
   expect Chooser(video(20), options) fails Misuse.switch_costs_too_much
 
   var chooser = Chooser(video(20), Options { ..options, switch_cost: too_much - 1 })
-  for _ in 0..10 { _ = chooser.fetch(8_000_000) }
-  expect chooser.fetch(8_000_000) == 2
+  for _ in 0..10 { _ = fetch(edit chooser, 8_000_000) }
+  expect fetch(edit chooser, 8_000_000) == 2
 }
 
 test "the defaults are the ones in the README" {
@@ -250,21 +116,6 @@ test "the defaults are the ones in the README" {
   }
 }
 
-test "the forecast starts at first_guess, and remembers `history` downloads" {
-  history = each(1, 2, 5, 8)
-  var chooser = Chooser(video(20), Options { history, first_guess: 777 })
-  expect chooser.throughput() == 777
-
-  // Once the slow download is forgotten, the errors that it caused can't lower the forecast.
-  _ = chooser.fetch(100_000)
-  for _ in 0..history {
-    expect chooser.throughput() < 1_000_000
-    _ = chooser.fetch(1_000_000)
-  }
-
-  expect chooser.throughput() == 1_000_000
-}
-
 test "the reserve shrinks to what's left of the stream after the plan" {
   // With 6s buffered, qualities 0, 1 and 2 of the next chunk would leave 7s, 6s and 4s.
   (reserve, after_plan, quality) =
@@ -273,7 +124,7 @@ test "the reserve shrinks to what's left of the stream after the plan" {
   chunks[0].duration = 6s
   chunks[2].duration = after_plan
   var chooser = Chooser(chunks, Options { reserve, horizon: 1, switch_cost: 0 })
-  _ = chooser.fetch(200_000)
+  _ = fetch(edit chooser, 200_000)
   expect chooser.plan() == Plan { qualities: [quality], stall: 0s }
 }
 
@@ -286,21 +137,6 @@ test "stalls that are too long for a Duration still aren't taken to be equal" {
   huge = Chunk { duration: 1s, sizes: [Int.max_value() - 1, Int.max_value()] }
   chooser = Chooser([huge, huge], Options { first_guess: 1, horizon: Int.max_value() })
   expect chooser.plan() == Plan { qualities: [0, 0], stall: (1 << 60) * 1us }
-}
-
-// Has just asked for chunk 1, which is the stream's last, at the last of these sizes. It has played
-// two seconds, has `buffered` left, and forecasts 1,000,000.
-fn fetching_last_chunk(
-  sizes: List<Int>,
-  buffered: Duration,
-  options: Options = Options {},
-) -> Chooser {
-  var chooser = Chooser([2s + buffered, 2s].map(duration => Chunk { duration, sizes }), options)
-  _ = chooser.start_at(sizes.size - 1)
-  chooser.finish(1_000_000, 1s)
-  chooser.consume(2s)
-  _ = chooser.start_at(sizes.size - 1)
-  chooser
 }
 
 test "a download that would stall is swapped for the best one that wouldn't" {
@@ -410,7 +246,7 @@ test "a late download is replaced whenever some size would be in time" (
   buffered = tenths_buffered * 100ms
   sizes = kilobytes.map(size => Int(size) * 1_000)
   var chooser = Chooser([Chunk { duration: buffered, sizes }, Chunk { duration: 1s, sizes }])
-  _ = chooser.fetch(1_000_000)
+  _ = fetch(edit chooser, 1_000_000)
   running = chooser.start_at(each(0..3)) else panic("there's a second chunk")
 
   // It has been silent for a minute, and has then had a minute at this rate.
@@ -452,12 +288,6 @@ test "a replacement isn't abandoned before it was due to begin arriving" {
   expect chooser.advice()?.replacement.quality == 0
 }
 
-const tick = 10ms
-
-// A link that answers each request after a wait, and then carries a kilobyte in each tick. The
-// caller reports on a timer, and `restart_delay` may be `spare_ticks` longer than the real wait.
-data SteadyLink { wait_ticks: u8, spare_ticks: u8, timer_ticks: u8 } where timer_ticks >= 1
-
 test "on a steady link, advice is right about what would really happen" (
   link: SteadyLink,
   kilobytes: [u8; 3],
@@ -485,54 +315,6 @@ test "on a steady link, advice is right about what would really happen" (
 
     now += link.timer_ticks
   }
-}
-
-// Downloads of any size show what the link can carry, and those that end early do too.
-test "on a steady link whose silence is reported, the forecast and a plan's stall are the real ones" (
-  link: SteadyLink,
-  kilobytes: [u8; 3],
-  downloads: List<(u8, Bool)>,
-) {
-  wait = link.wait_ticks * tick
-  sizes = kilobytes.map(size => Int(size) * 1_000)
-  chunks = List.filled(downloads.size + 3, Chunk { duration: 1s, sizes })
-  var chooser = Chooser(chunks, Options { restart_delay: wait + link.spare_ticks * tick })
-  for (ticks, is_canceled) in downloads {
-    (bytes, elapsed) = ((Int(ticks) + 1) * 1_000, wait + tick + ticks * tick)
-    _ = chooser.start()
-    chooser.report(0, wait)
-    chooser.report(bytes, elapsed)
-    if is_canceled { chooser.cancel() } else { chooser.finish(bytes, elapsed) }
-    expect chooser.throughput() == 100_000
-
-    plan = chooser.plan() else panic("three chunks are left")
-    var buffered = chooser.buffered(), stall = 0s
-    for quality in plan.qualities {
-      left = min(buffered, 30s) - wait - sizes[quality] / 1_000 * tick
-      stall += max(0s - left, 0s)
-      buffered = max(left, 0s) + 1s
-    }
-
-    expect plan.stall == stall
-  }
-}
-
-const moved = Seek { jumped: false, dropped_download: false }
-const jumped = Seek { jumped: true, dropped_download: false }
-const dropped = Seek { jumped: true, dropped_download: true }
-
-// Stands at 6s of the film, with 14s buffered and a forecast of 1,000,000. Chunk 4 was at quality
-// 3, and no download is running.
-fn film_before_chunk_5() -> Chooser {
-  film_after_downloads(List.filled(5, (1_200_000, 1.2s)), quality: 3, consumed: 6s)
-}
-
-// The same, but it has had 900,000 bytes of chunk 5, at quality 4, in a second.
-fn film_fetching_chunk_5() -> Chooser {
-  var chooser = film_before_chunk_5()
-  _ = chooser.start_at(4)
-  chooser.report(900_000, 1s)
-  chooser
 }
 
 test "a seek within the buffer only moves playback" {
@@ -784,7 +566,7 @@ test "a stream begins with its smallest size even above the cap, and then keeps 
   var chooser = Chooser(chunks, Options { first_guess })
   chooser.set_cap(0)
   expect chooser.plan()?.qualities == [1, 0, 0]
-  for quality in [1, 0, 0] { expect chooser.fetch(1_000_000) == quality }
+  for quality in [1, 0, 0] { expect fetch(edit chooser, 1_000_000) == quality }
 }
 
 test "a plan that has to go above the cap may also do so for a chunk that didn't need it" {
@@ -807,214 +589,6 @@ test "a replacement is only above the cap if it's smaller, and none within it wo
   chooser.set_cap(0)
   chooser.report(400_000, 4.1s)
   expect chooser.abandon_if_slow()?.quality == quality
-}
-
-// Finishes each of these chunks with no time. They have to be asked for at the worst quality.
-fn Chooser.take_from_cache(edit self, first: Size, last: Size) {
-  for chunk in first..=last {
-    expect @start() == Request { chunk, quality: 0, size: 150_000 }
-    @finish(150_000, 0s)
-  }
-}
-
-fn Chooser.cancel_after_silence(edit self) {
-  @report(0, 1s)
-  @consume(1s)
-  @cancel()
-}
-
-// The film's worst quality is cached. The only download to be measured was silent, and four cached
-// chunks have finished since. Chunk 8 is next.
-fn film_with_forecast_of_1() -> Chooser {
-  var chooser = Chooser(film())
-  chooser.take_from_cache(0, 3)
-  expect chooser.start() == Request { chunk: 4, quality: 2, size: 600_000 }
-  chooser.cancel_after_silence()
-  expect chooser.throughput() == 1
-  chooser.take_from_cache(4, 7)
-  expect chooser.throughput() == 1
-  chooser
-}
-
-test "a failed download is forgotten after `history` cached chunks" {
-  var chooser = film_with_forecast_of_1()
-  chooser.take_from_cache(8, 8)
-  expect chooser.throughput() == 125_000
-  expect chooser.plan() == Plan { qualities: [2, 2, 3, 3, 3], stall: 0s }
-  expect chooser.start() == Request { chunk: 9, quality: 2, size: 600_000 }
-}
-
-test "unmeasured chunks are counted from the last download that went into the forecast" {
-  var chooser = film_with_forecast_of_1()
-  _ = chooser.start()
-  chooser.cancel_after_silence()
-  chooser.take_from_cache(8, 11)
-  expect chooser.throughput() == 1
-  chooser.take_from_cache(12, 12)
-  expect chooser.throughput() == 125_000
-}
-
-test "a jump, or a cancel that took no time, leaves the count of unmeasured chunks alone" {
-  var chooser = film_with_forecast_of_1()
-  _ = chooser.start()
-  chooser.cancel()
-  _ = chooser.start()
-  chooser.report(0, 1s)
-  expect chooser.seek(100s) == dropped and chooser.throughput() == 1
-  chooser.take_from_cache(25, 25)
-  expect chooser.throughput() == 125_000
-}
-
-test "unmeasured chunks leave a forecast that isn't under first_guess" {
-  var chooser = film_before_chunk_5()
-  for _ in 0..6 {
-    _ = chooser.start()
-    chooser.finish(2_200_000, 0s)
-    expect chooser.throughput() == 1_000_000
-  }
-}
-
-test "a slow download is forgotten after `history` empty chunks" {
-  var chooser = Chooser(List.filled(40, Chunk { duration: 4s, sizes: [0, 600_000, 2_200_000] }))
-  _ = chooser.start_at(1)
-  chooser.finish(600_000, 60s)
-  for chunk in 1..=5 {
-    expect chooser.throughput() == 10_000
-    expect chooser.start() == Request { chunk, quality: 0, size: 0 }
-    chooser.finish(0, 50ms)
-  }
-
-  expect chooser.throughput() == 125_000 and chooser.plan()?.qualities == [1, 1, 1, 1, 1]
-}
-
-// Has asked for the first chunk, of 20,000 bytes, and expects the link to answer in 300 ms.
-fn fetching_tiny_first_chunk() -> Chooser {
-  chunks = List.filled(40, Chunk { duration: 4s, sizes: [20_000, 2_200_000] })
-  var chooser = Chooser(chunks, Options { restart_delay: 300ms })
-  _ = chooser.start()
-  chooser
-}
-
-test "a wait is left out of the forecast, and added to a plan" {
-  var chooser = fetching_tiny_first_chunk()
-  chooser.report(0, 300ms)
-  chooser.finish(20_000, 300_200us)
-  expect chooser.throughput() == 100_000_000
-  expect chooser.plan() == Plan { qualities: [1, 1, 1, 1, 1], stall: 0s }
-  _ = chooser.seek(100s)
-  expect chooser.plan() == Plan { qualities: [0, 1, 1, 1, 1], stall: 300_200us }
-}
-
-test "a silence that isn't reported is taken for a slow link" {
-  var chooser = fetching_tiny_first_chunk()
-  chooser.finish(20_000, 300_200us)
-  expect chooser.throughput() == 66_622 and chooser.plan()?.qualities == [0, 0, 0, 0, 0]
-  _ = chooser.seek(100s)
-  expect chooser.plan()?.qualities == [0, 0, 0, 0, 0]
-}
-
-test "a wait is at most restart_delay, and a plan adds the longest that's remembered" {
-  var chooser = Chooser(film())
-  _ = chooser.start()
-  chooser.report(0, 1.5s)
-  chooser.finish(150_000, 1.6s)
-  expect chooser.throughput() == 100_000
-
-  _ = chooser.start_at(0)
-  chooser.report(0, 40ms)
-  chooser.finish(150_000, 1.54s)
-  expect chooser.throughput() == 100_000
-  _ = chooser.seek(100s)
-  expect chooser.plan() == Plan { qualities: [0, 0, 0, 0, 0], stall: 1.6s }
-}
-
-test "a wait is never a download's whole time" {
-  var chooser = Chooser(film())
-  _ = chooser.start()
-  chooser.report(0, 80ms)
-  chooser.finish(150_000, 80ms)
-  expect chooser.throughput() == 1_875_000
-  _ = chooser.seek(100s)
-  expect chooser.plan()?.stall == 80ms
-}
-
-test "an abandoned download has a wait if any bytes came, and its replacement's plan has none" {
-  // At 100 kB a second, the middle size is in time with its delay, but not with a wait as well.
-  (bytes, forecast, stall) = each((400_000, 100_000, 1.1s), (0, 1, 100_000s))
-  chunks = [4.1s, 2s, 2s].map(duration => Chunk { duration, sizes: [100_000, 400_000, 4_000_000] })
-  var chooser = Chooser(chunks, Options { history: 1, horizon: 1, switch_cost: 0, reserve: 0s })
-  _ = chooser.start_at(2)
-  chooser.report(0, 100ms)
-  chooser.finish(4_000_000, 1s)
-
-  _ = chooser.start_at(2)
-  chooser.report(0, 100ms)
-  chooser.report(bytes, 4.1s)
-  expect chooser.abandon_if_slow()?.quality == if bytes > 0 { 1 } else { 0 }
-  chooser.consume(4.1s)
-  expect chooser.throughput() == forecast and chooser.plan()?.stall == stall
-}
-
-test "the forecast's error leaves out the wait too" {
-  var chooser = Chooser(film())
-  for bytes in [1_000_000, 1_000_000, 1_000_000, 500_000] {
-    _ = chooser.start()
-    chooser.report(0, 100ms)
-    chooser.finish(bytes, 1.1s)
-  }
-
-  expect chooser.throughput() == 765_625
-}
-
-test "a wait runs to the last silent report, and lasts for as long as its download is remembered" {
-  var chooser = Chooser(film(), Options { history: 2 })
-  _ = chooser.start_at(0)
-  chooser.report(0, 40ms)
-  chooser.report(0, 80ms)
-  chooser.finish(150_000, 230ms)
-  expect chooser.throughput() == 1_000_000
-  _ = chooser.seek(100s)
-  expect chooser.plan() == Plan { qualities: [0, 4, 4, 4, 4], stall: 230ms }
-
-  for (chunk, target, stall) in [(25, 20s, 230ms), (5, 100s, 150ms)] {
-    expect chooser.start_at(0)?.chunk == chunk
-    chooser.finish(150_000, 150ms)
-    _ = chooser.seek(target)
-    expect chooser.plan()?.stall == stall
-  }
-}
-
-test "a low forecast that forgets its downloads forgets their waits too" {
-  var chooser = Chooser(film())
-  _ = chooser.start_at(0)
-  chooser.report(0, 100ms)
-  chooser.finish(150_000, 15.1s)
-  for _ in 0..4 {
-    _ = chooser.start_at(0)
-    chooser.finish(150_000, 0s)
-  }
-
-  _ = chooser.seek(60s)
-  expect chooser.plan() == Plan { qualities: [0, 0, 0, 0, 0], stall: 59.5s }
-
-  expect chooser.start_at(0)?.chunk == 15
-  chooser.finish(150_000, 0s)
-  _ = chooser.seek(100s)
-  expect chooser.throughput() == 125_000
-  expect chooser.plan() == Plan { qualities: [0, 0, 0, 1, 1], stall: 1.2s }
-}
-
-test "unmeasured chunks don't clear the long wait of a forecast that isn't under first_guess" {
-  chunks = List.filled(150, Chunk { duration: 500ms, sizes: [20_000, 80_000] })
-  var chooser = Chooser(chunks, Options { reserve: 2s, max_buffer: 5s, restart_delay: 6s })
-  expect chooser.start()?.quality == 0
-  chooser.report(0, 6s)
-  chooser.finish(20_000, 6.02s)
-  for _ in 0..20 {
-    expect chooser.start()?.quality == 0
-    chooser.finish(20_000, 0s)
-    expect chooser.throughput() == 1_000_000
-  }
 }
 
 test "a late finish or cancel of a dropped download isn't taken as the next one's" {
@@ -1086,16 +660,6 @@ test "advice is quick for a late download that's already at its smallest size" {
   }
 }
 
-type Few = Int where 0 <= it <= 3
-data SmallChunk { seconds: Few, megabytes: [Few; 3] }
-
-fn chunks_from(listed: [SmallChunk]) -> List<Chunk> {
-  listed.map(chunk => Chunk {
-    duration: chunk.seconds * 1s,
-    sizes: chunk.megabytes.map(size => size * 1_000_000),
-  })
-}
-
 test "after a jump, plans and advice are those of a stream that was cut at the target" (
   listed: [SmallChunk; 8],
   tenths: u8,
@@ -1136,22 +700,6 @@ test "a cap that's been lifted leaves the plans and advice of a chooser that nev
     plain.finish(3_000_000, time * 100ms)
     lifted.finish(3_000_000, time * 100ms)
   }
-}
-
-// Where each chunk begins, and then where the stream ends.
-fn starts_of(chunks: [Chunk]) -> List<Duration> {
-  var starts: List<Duration> = [0s]
-  for at, chunk in chunks { starts.push(starts[at] + chunk.duration) }
-  starts
-}
-
-// The first chunk that begins at the target or ends after it, or else the number of chunks.
-fn first_wanted(starts: [Duration], target: Duration) -> Size {
-  for at in 0..starts.size - 1 {
-    if starts[at] == target or starts[at + 1] > target { return at }
-  }
-
-  starts.size - 1
 }
 
 // A target that was drawn by itself would seldom be near any of these.
