@@ -18,7 +18,7 @@
    buffered and the chunks that I'm then asked for cover the stream from the target to its end, with
    no gap and no time counted twice.
 6. My forecast is at most the average of the downloads that it remembers, and never lower than the
-   slowest of them. For both, a download's time leaves out its wait. Larger errors for the same
+   slowest of them. For both, a download's time leaves out its latency. Larger errors for the same
    downloads never give a higher forecast, though a lower one may lead to a plan that starts higher.
 7. Once `history` chunks have finished unmeasured, with no download going into the forecast since
    the first, my forecast isn't under `first_guess`. A chunk is unmeasured if it finishes with no
@@ -52,8 +52,8 @@
   Duration is shown as the longest one.
 - A download that has had no bytes is never abandoned until `restart_delay` has passed, even if
   `grace` is shorter.
-- A canceled or abandoned download has a wait like any other, if some bytes came. A plan adds the
-  wait to an empty chunk too. A forecast that forgets its downloads forgets their waits.
+- A canceled or abandoned download has latency like any other, if some bytes came. A plan adds
+  latency to an empty chunk too. A forecast that forgets its downloads forgets their latency.
 - A download that `start_at` began can be advised against like any other.
 - Playback has stood at a seek's target, even if I play nothing there. So a seek forward within my
   buffer lets go of all that's more than `keep_behind` before it.

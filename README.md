@@ -38,7 +38,7 @@ demo/player.stet has the whole loop, with progress reports and abandoning. To wa
 | `advice()` | Returns a smaller download to switch to, if there should be one, and both predicted times. |
 | `abandon_if_slow()` | Follows that advice, and returns what to fetch instead, or none to carry on. |
 | `finish(bytes, elapsed, request)` | Gives the final totals, and buffers the chunk. |
-| `cancel(request)` | Drops a download that failed. `start` then asks for that chunk again. |
+| `cancel(request)` | Gives up a download that failed. `start` then asks for that chunk again. |
 | `consume(time)` | Takes played time out of the buffer. It fails if that much isn't there. |
 | `seek(target)` | Moves playback, and says whether that was a jump, and whether it dropped your download. |
 | `wait()` | How much to consume before the next `start`. |
@@ -108,14 +108,14 @@ lifted: [2, 2, 2, 2, 2]
 
 Plans, requests and replacements keep to the cap and the qualities under it. What's buffered stays, and a running download carries on and is judged as usual, even above the cap. Switches still count from the last chunk that finished, whatever its quality.
 
-There's one exception, which can only arise if a better quality is smaller than a worse one. If every plan within the cap would stall for longer, or would wait for a larger chunk with nothing buffered, the chooser may take a chunk's smallest size from above the cap. That's always fewer bytes than any quality within the cap. So be ready to fetch any quality that you listed, and leave out of `sizes` one that you can't play.
+There's one exception, which can only arise if a better quality is smaller than a worse one. If every plan within the cap would stall for longer, or would begin with a larger chunk with nothing buffered, the chooser may take a chunk's smallest size from above the cap. That's always fewer bytes than any quality within the cap. So be ready to fetch any quality that you listed, and leave out of `sizes` one that you can't play.
 
 ## How it chooses
 The forecast is the last few downloads' bytes over their time. It's divided by 1 + e, where e is its recent errors as a share of the bytes that arrived.
 
-Latency is kept apart from throughput. A download's wait is the time of its last report with no bytes, but at most `restart_delay`. It has none if there was no such report, if it ends with no bytes, or if the wait would be its whole time. The forecast takes each download's time less its wait, and a plan adds the longest wait of the remembered downloads to each chunk's predicted time. So latency is seen only if you report the silence, and only up to `restart_delay`. The rest is taken for a slow link.
+Latency is kept apart from throughput. A download's latency is the time of its last report with no bytes, but at most `restart_delay`. It has none if there was no such report, if it ends with no bytes, or if that would be its whole time. The forecast takes each download's time less its latency, and a plan adds the longest latency of the remembered downloads to each chunk's predicted time. So latency is seen only if you report the silence, and only up to `restart_delay`. The rest is taken for a slow link.
 
-Errors never take the forecast below the slowest of those downloads. For that limit, a download's throughput is its bytes over its time less its wait, in bytes a second, rounded down, and at least 1. Canceled and abandoned downloads count, so one that was silent sets the limit at 1. One that has been forgotten sets none, and nor does `first_guess`.
+Errors never take the forecast below the slowest of those downloads. For that limit, a download's throughput is its bytes over its time less its latency, in bytes a second, rounded down, and at least 1. Canceled and abandoned downloads count, so one that was silent sets the limit at 1. One that has been forgotten sets none, and nor does `first_guess`.
 
 The chooser can't tell a cache from a fast link, so the forecast straight after a cached chunk may be too high. If you know that a chunk was cached, finish it with no elapsed time, as in `finish(bytes, 0s)`, which keeps it out of the forecast. Don't `report` any time for it first, since a download's totals can't go down.
 
@@ -123,7 +123,7 @@ A chunk that finishes with no time or no bytes is unmeasured. If your worst qual
 
 It examines each plan that switches quality at most once, and the plan that takes every chunk at its smallest. With a cap, those keep within it, apart from the exception above. The least stall wins, then the smallest first chunk if nothing is buffered, then the fewest chunks above the cap, then the nearest to keeping the reserve, and then the most quality less the cost of switching. Every step of quality counts the same, weighted by the chunk's duration. The work grows as (qualities × horizon)². With 10 qualities, a choice took about 35 µs, and with 100 and a horizon of 50, about 0.3 s.
 
-A download is judged once it has had its grace, and has run for as long as what's left in the buffer. If its own recent throughput says that it will stall, the chooser plans again at that throughput, and advises the new choice if that would finish sooner. That throughput leaves out the wait for the first byte, which is taken to be `restart_delay`. Neither advice nor the plan behind it uses the remembered waits. If no size could finish sooner, it doesn't plan, so it's cheap to ask after every report.
+A download is judged once it has had its grace, and has run for as long as what's left in the buffer. If its own recent throughput says that it will stall, the chooser plans again at that throughput, and advises the new choice if that would finish sooner. That throughput leaves out the time before the first byte, which is taken to be `restart_delay`. Neither advice nor the plan behind it uses the remembered latency. If no size could finish sooner, it doesn't plan, so it's cheap to ask after every report.
 
 Pass options as in `Chooser(chunks, Options { reserve: 2s, max_buffer: 5s })`. The defaults suit video.
 
@@ -148,7 +148,7 @@ These hold for any stream, options and calls.
 - Switches are counted from the last chunk that finished, and never from one that was canceled, abandoned or dropped.
 - `start` asks for the smallest size for a stream's first chunk, and whenever nothing is buffered.
 - Plans, including a replacement's, count only the part of a chunk that's from a jump's target on.
-- A plan adds the longest wait of the remembered downloads to each chunk's predicted time. A replacement's plan adds none.
+- A plan adds the longest latency of the remembered downloads to each chunk's predicted time. A replacement's plan adds none.
 
 **The cap**
 - A plan, including the one behind a request or a replacement, keeps to the cap whenever some plan within it is as safe as any: it stalls no longer, and if nothing is buffered, its first chunk is no larger.
@@ -166,7 +166,7 @@ These hold for any stream, options and calls.
 
 **The forecast**
 - It's the last `history` downloads' bytes over their time, divided by 1 + e, and rounded down, or the throughput of the slowest of them if that's higher. While it remembers none, it's `first_guess`. Every download that ends goes into it, unless it took no time, finished with no bytes or was dropped by a jump.
-- For the average, the errors and the slowest alike, a download's time leaves out its wait, as "How it chooses" defines that.
+- For the average, the errors and the slowest alike, a download's time leaves out its latency, as "How it chooses" defines that.
 - A seek never changes it.
 - Once `history` chunks have finished unmeasured, with no download going into it since the first, it isn't under `first_guess`. If it was, the last of those chunks makes it forget all its downloads. No other unmeasured chunk changes what it remembers.
 - It's never lower than the slowest download that it remembers.
@@ -188,7 +188,7 @@ These hold for any stream, options and calls.
 - A quality that you give `start_at` may stall.
 - `plan` ignores a running download, and plans that chunk as if it hadn't begun. So its first quality and its stall may not be that download's. Use `advice` to judge that.
 - If bytes arrive in bursts, or you count them in large reads, even a steady link can look slower than it is. A download that would have been in time may then be abandoned. And if you report no bytes while some are arriving, that time is taken for latency, so the forecast may be too high.
-- Unmeasured chunks never clear the waits of a forecast that isn't under `first_guess`. With a `restart_delay` that's long beside your buffer, one long wait can hold a cached stream at its worst quality.
+- Unmeasured chunks never clear the latency of a forecast that isn't under `first_guess`. With a `restart_delay` that's long beside your buffer, one long latency can hold a cached stream at its worst quality.
 - A plan, even a replacement's, counts on no more than `max_buffer`, whatever is really buffered.
 - Building `Options` with a value that's outside its type, such as a `horizon` of 0 or a negative time, panics in your own code. Check one that comes from outside first.
 - The guards in `score` and `Outlook.predict`, which add up a plan's quality and its stall, are checked at run time. Overflowing those sums would take a plan that's larger than any memory.

@@ -234,7 +234,7 @@ pub fn Chooser.start(edit self) -> Request? fails Misuse {
 
   claim if succeeds and result is some(request) { @costs_nothing_extra(request) }
 
-  // The wait for the first chunk is as short as it can be, and so is the wait after a jump.
+  // The stall for the first chunk is as short as it can be, and so is the one after a jump.
   claim if succeeds and result is some(request) and (request.chunk == 0 or @buffered() == 0s) {
     every size in @stream.chunks[request.chunk].sizes { request.size <= size }
   }
@@ -322,7 +322,7 @@ pub fn Chooser.finish(edit self, bytes: Int, elapsed: Duration, request: Request
 
   // An empty chunk's time is all latency, and one that took no time came from a cache.
   if bytes > 0 and elapsed > 0s {
-    @forecast.record(bytes, elapsed, finished.wait(@options.restart_delay))
+    @forecast.record(bytes, elapsed, finished.latency(@options.restart_delay))
   } else {
     @forecast.count_unmeasured()
   }
@@ -342,8 +342,8 @@ pub fn Chooser.cancel(edit self, request: Request? = none) fails Misuse {
 
   @check_running(request)
   canceled = @download.take() else fail :not_downloading
-  wait = canceled.wait(@options.restart_delay)
-  @forecast.record(canceled.latest.bytes, canceled.latest.elapsed, wait)
+  latency = canceled.latency(@options.restart_delay)
+  @forecast.record(canceled.latest.bytes, canceled.latest.elapsed, latency)
 }
 
 // Returns advice to abandon the running download, or none if it's best left alone or there isn't
@@ -380,12 +380,12 @@ pub fn Chooser.advice(self) -> Advice? {
   smallest = @stream.chunks[@stream.next].sizes.min() else panic("every chunk has a size")
   if transfer_micros(smallest, recent) + delay.micros() >= time_left { return none }
 
-  // The replacement's wait is the delay, which comes out of the buffer.
+  // The replacement's latency is `restart_delay`, which comes out of the buffer.
   slowed = Outlook {
     ..@outlook(),
     throughput: recent,
     buffered: max(@buffered() - delay, 0s),
-    wait: 0s,
+    latency: 0s,
   }
 
   replacement = @request_at(best_plan(slowed, @goals())[0])
@@ -393,7 +393,7 @@ pub fn Chooser.advice(self) -> Advice? {
   Advice { replacement, finishes_in: to_duration(new_time), instead_of: to_duration(time_left) }
 }
 
-// Follows `advice`, if there is any: drops the running download, begins its replacement, and
+// Follows `advice`, if there is any: cancels the running download, begins its replacement, and
 // returns what to fetch. The replacement's reports count from zero. With no advice it changes
 // nothing, and returns none.
 pub fn Chooser.abandon_if_slow(edit self) -> Request? {
@@ -494,7 +494,8 @@ fn Chooser.outlook(self) -> Outlook {
   claim result.chunks
     == @stream.chunks[@stream.next..min(@stream.next + @options.horizon, @stream.chunks.size)]
   claim result.buffered == @buffered() and result.max_buffer == @options.max_buffer
-  claim result.throughput == @forecast.discounted() and result.wait == @forecast.longest_wait()
+  claim result.throughput == @forecast.discounted()
+    and result.latency == @forecast.longest_latency()
   claim result.skipped.micros()
     == @downloaded().micros() - total_micros(@stream.chunks[..@stream.next])
 
@@ -504,7 +505,7 @@ fn Chooser.outlook(self) -> Outlook {
     buffered: @buffered(),
     max_buffer: @options.max_buffer,
     skipped: @stream.skipped,
-    wait: @forecast.longest_wait(),
+    latency: @forecast.longest_latency(),
   }
 }
 
@@ -585,17 +586,17 @@ spec fn Chooser.has_just_begun(self, request: Request?) -> Bool {
 
 // Whether the forecast has taken in what was reported of the download that `before` was running.
 spec fn Chooser.has_measured_download_of(self, before: Chooser) -> Bool {
-  dropped = before.download else return false
-  @has_measured(before, dropped.latest.bytes, dropped.latest.elapsed)
+  ended = before.download else return false
+  @has_measured(before, ended.latest.bytes, ended.latest.elapsed)
 }
 
 // Whether the forecast has taken in the download that `before` was running, with these final
-// totals and its wait.
+// totals and its latency.
 spec fn Chooser.has_measured(self, before: Chooser, bytes: Int, elapsed: Duration) -> Bool {
   ended = before.download else return false
-  latency = min(ended.silence, @options.restart_delay)
-  wait = if bytes > 0 and latency < elapsed { latency } else { 0s }
-  @forecast.has_recorded(before.forecast, bytes, elapsed, wait)
+  silence = min(ended.silence, @options.restart_delay)
+  latency = if bytes > 0 and silence < elapsed { silence } else { 0s }
+  @forecast.has_recorded(before.forecast, bytes, elapsed, latency)
 }
 
 // Whether a request is for the chunk that the buffer needs next, at one of its sizes.
@@ -651,8 +652,8 @@ spec fn Chooser.has_true_times(self, advice: Advice) -> Bool {
 }
 
 // Whether a replacement is the first choice of the best plan, which no other would stall less than,
-// at the running download's throughput, once the delay has been played out of the buffer. That plan
-// keeps to the cap if it's safe to.
+// at the running download's throughput, once `restart_delay` has been played out of the buffer.
+// That plan keeps to the cap if it's safe to.
 spec fn Chooser.begins_best_plan(self, replacement: Request) -> Bool {
   running = @download else return false
   rate = running.recent_throughput(@options.restart_delay) else return false
@@ -662,7 +663,7 @@ spec fn Chooser.begins_best_plan(self, replacement: Request) -> Bool {
     0s
   }
 
-  ahead = Outlook { ..@outlook(), throughput: rate, buffered: left, wait: 0s }
+  ahead = Outlook { ..@outlook(), throughput: rate, buffered: left, latency: 0s }
   any plan: List<Quality> {
     plan.first() == replacement.quality
       and ahead.is_safest(plan)

@@ -48,27 +48,28 @@ pub fn Download.report(edit self, bytes: ByteCount, elapsed: Span) {
   if elapsed - @newer.elapsed >= @newer.elapsed { (@older, @newer) = (@newer, @latest) }
 }
 
-// How much of an ended download's time was latency. A silence that's longer than `delay`, or that
-// no bytes came after, is the link's fault, and has to count against its throughput.
-pub fn Download.wait(self, delay: Span) -> Span {
-  wait = min(@silence, delay)
-  if @latest.bytes == 0 or wait == @latest.elapsed { 0s } else { wait }
+// How much of an ended download's time was latency. A silence that's longer than `restart_delay`,
+// or that no bytes came after, is the link's fault, and has to count against its throughput.
+pub fn Download.latency(self, restart_delay: Span) -> Span {
+  latency = min(@silence, restart_delay)
+  if @latest.bytes == 0 or latency == @latest.elapsed { 0s } else { latency }
 }
 
 // The throughput of the download's later part, or none if there's no time to measure yet. An
 // average of all of it would hide a link that has collapsed after a fast start.
 //
-// `delay` is how long a request takes to begin arriving. That wait is left out, since the bytes
-// that are left won't wait again, and counting it would make starting over look better than it is.
-pub fn Download.recent_throughput(self, delay: Span) -> Throughput? {
+// `restart_delay` is how long a request takes to begin arriving. That time is left out, since the
+// bytes that are left won't need it again, and counting it would make starting over look better
+// than it is.
+pub fn Download.recent_throughput(self, restart_delay: Span) -> Throughput? {
   spec micros = @latest.elapsed.micros()
-    - max(@older.elapsed.micros(), if @older.bytes == 0 { delay.micros() } else { 0 })
+    - max(@older.elapsed.micros(), if @older.bytes == 0 { restart_delay.micros() } else { 0 })
 
   claim (result is none) == (micros <= 0)
-  claim if @latest.elapsed > delay { result is not none }
+  claim if @latest.elapsed > restart_delay { result is not none }
   claim if result is some(rate) { rate == rate_of(@latest.bytes - @older.bytes, micros) }
 
-  since = if @older.bytes == 0 { max(@older.elapsed, delay) } else { @older.elapsed }
+  since = if @older.bytes == 0 { max(@older.elapsed, restart_delay) } else { @older.elapsed }
   time = @latest.elapsed - since
   if time <= 0s { none } else { measure(@latest.bytes - @older.bytes, time.micros()) }
 }
@@ -82,20 +83,20 @@ pub spec fn Download.follows(self, before: Download) -> Bool {
     or (@older == before.newer and @newer == @latest)
 }
 
-// Whether these totals are from a link that's silent for `wait`, and then runs at `rate`.
-spec fn Progress.is_from_link(self, wait: Span, rate: Throughput) -> Bool {
-  @bytes * micros_per_second == rate * max(@elapsed.micros() - wait.micros(), 0)
+// Whether these totals are from a link that's silent for `latency`, and then runs at `rate`.
+spec fn Progress.is_from_link(self, latency: Span, rate: Throughput) -> Bool {
+  @bytes * micros_per_second == rate * max(@elapsed.micros() - latency.micros(), 0)
 }
 
-// A steady link that answers within the delay is never taken to be slower than it is.
-pub proof fn waiting_is_not_slowness(
+// A steady link that answers within `restart_delay` is never taken to be slower than it is.
+pub proof fn latency_is_not_slowness(
   download: Download,
-  delay: Span,
-  wait: Span,
+  restart_delay: Span,
+  latency: Span,
   rate: Throughput,
 ) {
-  require wait <= delay
-  require download.older.is_from_link(wait, rate), download.latest.is_from_link(wait, rate)
+  require latency <= restart_delay
+  require download.older.is_from_link(latency, rate), download.latest.is_from_link(latency, rate)
 
-  claim if download.recent_throughput(delay) is some(measured) { measured >= rate }
+  claim if download.recent_throughput(restart_delay) is some(measured) { measured >= rate }
 }

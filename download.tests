@@ -13,7 +13,7 @@ test "one report is measured from the start" {
   expect download.recent_throughput(0s) == 2_000
 }
 
-test "the wait for the first byte isn't measured" {
+test "the time before the first byte isn't measured" {
   var download = started()
   download.report(0, 100ms)
   expect download.recent_throughput(100ms) is none

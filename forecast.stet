@@ -8,12 +8,17 @@ pub type History = Int where 1 <= it <= 65_535
 // More bytes than the fastest link could carry in the longest time.
 const largest_error = i128(1) << 104
 
-// `elapsed` leaves out `wait`, which is the latency before the bytes began to arrive.
+// `transfer_time` is the download's elapsed time less its latency.
 // `error` is how far `bytes` was from what the forecast had expected in that time, either way.
 // `throughput` is kept so that a long history isn't divided out again for every forecast.
-type Sample { bytes: ByteCount, elapsed: Duration, wait: Span, throughput: Throughput, error: i128 }
-  where elapsed > 0s, 0 <= error <= largest_error
-  claim @throughput == rate_of(@bytes, @elapsed.micros())
+type Sample {
+  bytes: ByteCount,
+  transfer_time: Duration,
+  latency: Span,
+  throughput: Throughput,
+  error: i128,
+} where transfer_time > 0s, 0 <= error <= largest_error
+  claim @throughput == rate_of(@bytes, @transfer_time.micros())
 
 pub type Forecast {
   first_guess: Throughput,
@@ -77,30 +82,30 @@ fn Forecast.slowest(self) -> Throughput {
   slowest.throughput
 }
 
-// The longest wait of the downloads that are remembered, or zero if there are none.
-pub fn Forecast.longest_wait(self) -> Span {
-  claim every sample in @samples { sample.wait <= result }
-  claim result == 0s or any sample in @samples { result == sample.wait }
+// The longest latency of the downloads that are remembered, or zero if there are none.
+pub fn Forecast.longest_latency(self) -> Span {
+  claim every sample in @samples { sample.latency <= result }
+  claim result == 0s or any sample in @samples { result == sample.latency }
 
-  @samples.max_by(sample => sample.wait)?.wait else 0s
+  @samples.max_by(sample => sample.latency)?.latency else 0s
 }
 
-// Takes in a download's totals. Its throughput is measured over its time less its wait.
-pub fn Forecast.record(edit self, bytes: ByteCount, elapsed: Span, wait: Span = 0s) {
-  proved require wait == 0s or wait < elapsed
+// Takes in a download's totals. Its throughput is measured over its time less its latency.
+pub fn Forecast.record(edit self, bytes: ByteCount, elapsed: Span, latency: Span = 0s) {
+  proved require latency == 0s or latency < elapsed
 
-  claim @has_recorded(old self, bytes, elapsed, wait)
+  claim @has_recorded(old self, bytes, elapsed, latency)
 
   // What took no time says nothing about the link.
   if elapsed == 0s { return }
 
-  time = elapsed - wait
+  transfer_time = elapsed - latency
 
   // The first guess wasn't a forecast, so it isn't held against the ones that follow.
-  error = if @samples.is_empty() { 0 } else { (bytes_in(time, @expected()) - bytes).abs() }
+  error = if @samples.is_empty() { 0 } else { (bytes_in(transfer_time, @expected()) - bytes).abs() }
   if @samples.size == @history { _ = @samples.remove(0) }
-  throughput = measure(bytes, time.micros())
-  @samples.push(Sample { bytes, elapsed: time, wait, throughput, error })
+  throughput = measure(bytes, transfer_time.micros())
+  @samples.push(Sample { bytes, transfer_time, latency, throughput, error })
   @unmeasured = 0
 }
 
@@ -116,7 +121,9 @@ pub fn Forecast.count_unmeasured(edit self) {
 
 fn Forecast.total_bytes(self) -> i128 { @samples.sum(sample => i128(sample.bytes)) }
 
-fn Forecast.total_micros(self) -> i128 { @samples.sum(sample => i128(sample.elapsed.micros())) }
+fn Forecast.total_micros(self) -> i128 {
+  @samples.sum(sample => i128(sample.transfer_time.micros()))
+}
 
 // The claims are written in terms of these definitions.
 
@@ -129,13 +136,16 @@ pub spec fn Forecast.has_settings(self, first_guess: Throughput, history: Histor
 // The bytes of the downloads that are remembered, over their time.
 pub spec fn Forecast.average(self) -> Int {
   if @samples.size == 0 { return @first_guess }
-  rate_of(@samples.sum(sample => sample.bytes), @samples.sum(sample => sample.elapsed.micros()))
+  rate_of(
+    @samples.sum(sample => sample.bytes),
+    @samples.sum(sample => sample.transfer_time.micros()),
+  )
 }
 
 // Whether downloads are remembered, and even the slowest of them was faster than this.
 pub spec fn Forecast.is_under_every_download(self, rate: Int) -> Bool {
   not @is_unused()
-    and every sample in @samples { rate < rate_of(sample.bytes, sample.elapsed.micros()) }
+    and every sample in @samples { rate < rate_of(sample.bytes, sample.transfer_time.micros()) }
 }
 
 // Whether this is `before` with one more download, and no more than `history` in all.
@@ -144,19 +154,19 @@ pub spec fn Forecast.has_recorded(
   before: Forecast,
   bytes: Int,
   elapsed: Duration,
-  wait: Duration,
+  latency: Duration,
 ) -> Bool {
   if elapsed == 0s { return identical(self, before) }
   newest = @samples.last() else return false
-  micros = elapsed.micros() - wait.micros()
+  micros = elapsed.micros() - latency.micros()
   foreseen = (before.average() * micros).floor_div(micros_per_second)
   @has_settings(before.first_guess, before.history)
     and @samples.size == min(before.samples.size + 1, @history)
     and @samples[..@samples.size - 1] == before.samples.last_items(@samples.size - 1)
     and @unmeasured == 0
     and newest.bytes == bytes
-    and newest.elapsed.micros() == micros
-    and newest.wait == wait
+    and newest.transfer_time.micros() == micros
+    and newest.latency == latency
     and newest.error == if before.is_unused() { 0 } else { max(foreseen - bytes, bytes - foreseen) }
 }
 
@@ -177,7 +187,7 @@ proof fn together_no_slower(samples: [Sample], rate: Throughput) {
   require samples.size > 0, every sample in samples { rate <= sample.throughput }
 
   spec bytes = samples.sum(sample => sample.bytes)
-  spec micros = samples.sum(sample => sample.elapsed.micros())
+  spec micros = samples.sum(sample => sample.transfer_time.micros())
   claim rate == 1 or rate * micros <= bytes * micros_per_second
   claim rate <= rate_of(bytes, micros)
 
@@ -189,7 +199,7 @@ pub proof fn errors_only_lower_it(calm: Forecast, erratic: Forecast) {
   require calm.first_guess == erratic.first_guess, calm.samples.size == erratic.samples.size
   require every at, sample in calm.samples {
     erratic.samples[at].bytes == sample.bytes
-      and erratic.samples[at].elapsed == sample.elapsed
+      and erratic.samples[at].transfer_time == sample.transfer_time
       and erratic.samples[at].error >= sample.error
   }
 

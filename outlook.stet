@@ -16,7 +16,7 @@ pub data Outlook {
   skipped: Span = 0s,
 
   // How long each download takes to begin arriving, on top of the time that its bytes take.
-  wait: Span = 0s,
+  latency: Span = 0s,
 }
 
 // Both are in microseconds: the total time with an empty buffer, and what's buffered at the end.
@@ -31,7 +31,7 @@ pub fn Outlook.predict(self, qualities: [Quality]) -> Prediction {
   for at, quality in qualities {
     invariant stall == @stall_of(qualities[..at]) and buffered == @level_after(qualities[..at])
 
-    time = @wait.micros() + transfer_micros(@chunks[at].sizes[quality], @throughput)
+    time = @latency.micros() + transfer_micros(@chunks[at].sizes[quality], @throughput)
     left = min(buffered, @max_buffer.micros()) - time
     stall += max(-left, 0)
     buffered = max(left, 0) + @micros_gained(at)
@@ -162,7 +162,7 @@ pub spec fn saves_bytes(chunk: Chunk, quality: Quality, cap: Cap) -> Bool {
   }
 }
 
-// Whether no plan stalls less than this one, or waits for fewer bytes with nothing buffered.
+// Whether no plan stalls less than this one, or has a smaller first chunk with nothing buffered.
 pub spec fn Outlook.is_as_safe_as_any(self, qualities: [Quality]) -> Bool {
   @is_safest(qualities) and if @buffered == 0s { @is_smallest(qualities.first_items(1)) }
 }
@@ -179,7 +179,7 @@ pub spec fn Outlook.duration_of(self, at: Int) -> Int {
 
 // The time that plans take a download of this size to need.
 spec fn Outlook.time_for(self, size: Int) -> Int {
-  @wait.micros() + micros_to_fetch(size, @throughput)
+  @latency.micros() + micros_to_fetch(size, @throughput)
 }
 
 // What's in the buffer just before the last of these chunks arrives. If it's negative, the buffer

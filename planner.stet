@@ -25,9 +25,9 @@ pub data Goals {
 data Outcome {
   stall: i128,
 
-  // The first chunk's size, if nothing is buffered. Each of its bytes is then waited for, even when
-  // two sizes round to the same stall.
-  bytes_awaited: Int,
+  // The first chunk's size, if nothing is buffered. Playback is then held up by each of its bytes,
+  // even when two sizes round to the same stall.
+  stalled_bytes: Int,
   chunks_above_cap: Int,
   short_of_reserve: i128,
   score: i128,
@@ -60,8 +60,8 @@ pub fn best_plan(outlook: Outlook, goals: Goals) -> List<Quality> {
   var plan = List<Quality>.filled(size, 0)
   for first in 0..quality_count {
     invariant if outlook.buffered == 0s {
-      best_outcome.bytes_awaited == outlook.chunks[0].sizes[best[0]]
-        and best_outcome.bytes_awaited <= outlook.chunks[0].sizes[least[0]]
+      best_outcome.stalled_bytes == outlook.chunks[0].sizes[best[0]]
+        and best_outcome.stalled_bytes <= outlook.chunks[0].sizes[least[0]]
     }
 
     invariant is_leading(outlook, goals, least, best, best_outcome)
@@ -154,7 +154,7 @@ fn judge(outlook: Outlook, goals: Goals, plan: [Quality]) -> Outcome {
   claim result.stall == outlook.stall_of(plan)
   claim (
     result.stall,
-    result.bytes_awaited,
+    result.stalled_bytes,
     result.chunks_above_cap,
     result.short_of_reserve,
     -result.score,
@@ -163,7 +163,7 @@ fn judge(outlook: Outlook, goals: Goals, plan: [Quality]) -> Outcome {
   prediction = outlook.predict(plan)
   Outcome {
     stall: prediction.stall,
-    bytes_awaited: if outlook.buffered == 0s { outlook.chunks[0].sizes[plan[0]] } else { 0 },
+    stalled_bytes: if outlook.buffered == 0s { outlook.chunks[0].sizes[plan[0]] } else { 0 },
     chunks_above_cap: if goals.cap == no_cap {
       0
     } else {
@@ -175,8 +175,8 @@ fn judge(outlook: Outlook, goals: Goals, plan: [Quality]) -> Outcome {
 }
 
 fn Outcome.is_better_than(self, other: Outcome) -> Bool {
-  (@stall, @bytes_awaited, @chunks_above_cap, @short_of_reserve, other.score)
-    < (other.stall, other.bytes_awaited, other.chunks_above_cap, other.short_of_reserve, @score)
+  (@stall, @stalled_bytes, @chunks_above_cap, @short_of_reserve, other.score)
+    < (other.stall, other.stalled_bytes, other.chunks_above_cap, other.short_of_reserve, @score)
 }
 
 // Quality times duration, less the cost of the switches. It's scaled up by 100 times the plan's
@@ -316,7 +316,7 @@ spec fn is_leading(
     and is_contender(outlook, goals, least, best)
     and (
       outcome.stall,
-      outcome.bytes_awaited,
+      outcome.stalled_bytes,
       outcome.chunks_above_cap,
       outcome.short_of_reserve,
       -outcome.score,

@@ -106,7 +106,7 @@ data World {
   buffered: Small,
   max_buffer: Small,
   reserve: Small,
-  wait: Small,
+  latency: Small,
 } where 1 <= chunks.size <= 4
 
 fn World.listed(self) -> List<Chunk> {
@@ -122,7 +122,7 @@ fn World.outlook(self, chunks: [Chunk]) -> Outlook {
     throughput: 1,
     buffered: @buffered * 1s,
     max_buffer: @max_buffer * 1s,
-    wait: @wait * 1s,
+    latency: @latency * 1s,
   }
 }
 
@@ -131,7 +131,7 @@ fn World.rank(self, plan: [Quality], previous: Quality?, switch_cost: u8) -> (In
   var buffered: Int = @buffered, stall = 0, detail = 0
   for at, chunk in @chunks {
     while buffered > @max_buffer { buffered -= 1 }
-    for _ in 0..@wait + chunk.sizes[plan[at]] {
+    for _ in 0..@latency + chunk.sizes[plan[at]] {
       if buffered == 0 { stall += 1 } else { buffered -= 1 }
     }
 

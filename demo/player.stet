@@ -8,7 +8,7 @@ const round_trip = 100ms
 // The link runs at this rate until this time. The last spell lasts for good.
 pub data Spell { until: Duration, bytes_per_second: Int }
 
-// `stalled` is how long playback waited for the chunk. `abandoned` has the qualities that were
+// `stalled` is how long playback stopped for the chunk. `abandoned` has the qualities that were
 // given up on the way.
 pub data Arrival {
   time: Duration,

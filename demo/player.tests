@@ -8,7 +8,7 @@ fn video() -> List<Chunk> {
 
 fn steady(bytes_per_second: Int) -> List<Spell> { [Spell { until: 0s, bytes_per_second }] }
 
-// The wait for the first chunk can't be avoided.
+// The stall for the first chunk can't be avoided.
 fn stall_ms(arrivals: [Arrival]) -> Int { arrivals[1..].sum(arrival => arrival.stalled.ms()) }
 
 fn switches(arrivals: [Arrival]) -> Int {

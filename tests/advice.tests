@@ -127,7 +127,7 @@ test "a late download is replaced whenever some size would be in time" (
   }
 }
 
-test "the wait for a download's first byte isn't taken for a slow link" {
+test "a download's latency isn't taken for a slow link" {
   // The link answers after a second, and then carries 100 kB a second. So this download is just in
   // time, and starting the smaller one halfway through it would stall for 300 ms.
   var chooser = fetching_last_chunk([80_000, 200_000], 3s, Options { restart_delay: 1s })
@@ -156,21 +156,21 @@ test "on a steady link, advice is right about what would really happen" (
   link: SteadyLink,
   kilobytes: [u8; 3],
 ) {
-  wait = Int(link.wait_ticks)
-  restart_delay = (wait + each(0, Int(link.spare_ticks))) * tick
+  latency = Int(link.latency_ticks)
+  restart_delay = (latency + each(0, Int(link.spare_ticks))) * tick
   sizes = kilobytes.sorted().map(size => Int(size) * 1_000)
 
   // These count ticks from the first request.
-  var requested = 0, arrival = wait + sizes[2] / 1_000, now = Int(link.timer_ticks)
+  var requested = 0, arrival = latency + sizes[2] / 1_000, now = Int(link.timer_ticks)
   runs_dry = arrival * each(0, 80, 95, 100) / 100
 
   var chooser =
     fetching_last_chunk(sizes, runs_dry * tick, Options { restart_delay, grace: each(0s, 500ms) })
   while now < arrival {
     chooser.consume(min(link.timer_ticks * tick, chooser.buffered()))
-    chooser.report(max(now - requested - wait, 0) * 1_000, (now - requested) * tick)
+    chooser.report(max(now - requested - latency, 0) * 1_000, (now - requested) * tick)
     if chooser.advice() is some(advice) {
-      new_arrival = now + wait + advice.replacement.size / 1_000
+      new_arrival = now + latency + advice.replacement.size / 1_000
       expect arrival > runs_dry and new_arrival < arrival
       expect new_arrival <= max(runs_dry, now) or advice.finishes_in > chooser.buffered()
       _ = chooser.abandon_if_slow()

@@ -26,9 +26,9 @@ pub fn chunks_from(listed: [SmallChunk]) -> List<Chunk> {
 
 pub const tick = 10ms
 
-// A link that answers each request after a wait, and then carries a kilobyte in each tick. The
-// caller reports on a timer, and `restart_delay` may be `spare_ticks` longer than the real wait.
-pub data SteadyLink { wait_ticks: u8, spare_ticks: u8, timer_ticks: u8 } where timer_ticks >= 1
+// A link that answers each request after `latency_ticks`, and then carries a kilobyte in each tick.
+// The caller reports on a timer, and `restart_delay` may be `spare_ticks` longer than that latency.
+pub data SteadyLink { latency_ticks: u8, spare_ticks: u8, timer_ticks: u8 } where timer_ticks >= 1
 
 // Downloads the next chunk at a steady rate while the buffer plays, and returns its quality.
 pub fn fetch(edit chooser: Chooser, bytes_per_second: Int) -> Quality {

@@ -1,4 +1,4 @@
-// A download's wait: how it's measured, kept out of the forecast and added to plans.
+// A download's latency: how it's measured, kept out of the forecast and added to plans.
 
 import chooser { Chooser, Chunk, Options, Plan }
 import ./helpers { SteadyLink, film, tick }
@@ -11,7 +11,7 @@ fn fetching_tiny_first_chunk() -> Chooser {
   chooser
 }
 
-test "a wait is left out of the forecast, and added to a plan" {
+test "latency is left out of the forecast, and added to a plan" {
   var chooser = fetching_tiny_first_chunk()
   chooser.report(0, 300ms)
   chooser.finish(20_000, 300_200us)
@@ -29,7 +29,7 @@ test "a silence that isn't reported is taken for a slow link" {
   expect chooser.plan()?.qualities == [0, 0, 0, 0, 0]
 }
 
-test "a wait is at most restart_delay, and a plan adds the longest that's remembered" {
+test "latency is at most restart_delay, and a plan adds the longest that's remembered" {
   var chooser = Chooser(film())
   _ = chooser.start()
   chooser.report(0, 1.5s)
@@ -44,7 +44,7 @@ test "a wait is at most restart_delay, and a plan adds the longest that's rememb
   expect chooser.plan() == Plan { qualities: [0, 0, 0, 0, 0], stall: 1.6s }
 }
 
-test "a wait is never a download's whole time" {
+test "latency is never a download's whole time" {
   var chooser = Chooser(film())
   _ = chooser.start()
   chooser.report(0, 80ms)
@@ -54,8 +54,8 @@ test "a wait is never a download's whole time" {
   expect chooser.plan()?.stall == 80ms
 }
 
-test "an abandoned download has a wait if any bytes came, and its replacement's plan has none" {
-  // At 100 kB a second, the middle size is in time with its delay, but not with a wait as well.
+test "an abandoned download has latency if any bytes came, and its replacement's plan has none" {
+  // At 100 kB a second, the middle size is in time with its delay, but not with latency as well.
   (bytes, forecast, stall) = each((400_000, 100_000, 1.1s), (0, 1, 100_000s))
   chunks = [4.1s, 2s, 2s].map(duration => Chunk { duration, sizes: [100_000, 400_000, 4_000_000] })
   var chooser = Chooser(chunks, Options { history: 1, horizon: 1, switch_cost: 0, reserve: 0s })
@@ -71,7 +71,7 @@ test "an abandoned download has a wait if any bytes came, and its replacement's 
   expect chooser.throughput() == forecast and chooser.plan()?.stall == stall
 }
 
-test "the forecast's error leaves out the wait too" {
+test "the forecast's error leaves out the latency too" {
   var chooser = Chooser(film())
   for bytes in [1_000_000, 1_000_000, 1_000_000, 500_000] {
     _ = chooser.start()
@@ -82,7 +82,7 @@ test "the forecast's error leaves out the wait too" {
   expect chooser.throughput() == 765_625
 }
 
-test "a wait runs to the last silent report, and lasts for as long as its download is remembered" {
+test "latency runs to the last silent report, and lasts for as long as its download is remembered" {
   var chooser = Chooser(film(), Options { history: 2 })
   _ = chooser.start_at(0)
   chooser.report(0, 40ms)
@@ -100,7 +100,7 @@ test "a wait runs to the last silent report, and lasts for as long as its downlo
   }
 }
 
-test "a low forecast that forgets its downloads forgets their waits too" {
+test "a low forecast that forgets its downloads forgets their latency too" {
   var chooser = Chooser(film())
   _ = chooser.start_at(0)
   chooser.report(0, 100ms)
@@ -120,7 +120,7 @@ test "a low forecast that forgets its downloads forgets their waits too" {
   expect chooser.plan() == Plan { qualities: [0, 0, 0, 1, 1], stall: 1.2s }
 }
 
-test "unmeasured chunks don't clear the long wait of a forecast that isn't under first_guess" {
+test "unmeasured chunks don't clear the long latency of a forecast that isn't under first_guess" {
   chunks = List.filled(150, Chunk { duration: 500ms, sizes: [20_000, 80_000] })
   var chooser = Chooser(chunks, Options { reserve: 2s, max_buffer: 5s, restart_delay: 6s })
   expect chooser.start()?.quality == 0
@@ -139,14 +139,14 @@ test "on a steady link whose silence is reported, the forecast and a plan's stal
   kilobytes: [u8; 3],
   downloads: List<(u8, Bool)>,
 ) {
-  wait = link.wait_ticks * tick
+  latency = link.latency_ticks * tick
   sizes = kilobytes.map(size => Int(size) * 1_000)
   chunks = List.filled(downloads.size + 3, Chunk { duration: 1s, sizes })
-  var chooser = Chooser(chunks, Options { restart_delay: wait + link.spare_ticks * tick })
+  var chooser = Chooser(chunks, Options { restart_delay: latency + link.spare_ticks * tick })
   for (ticks, is_canceled) in downloads {
-    (bytes, elapsed) = ((Int(ticks) + 1) * 1_000, wait + tick + ticks * tick)
+    (bytes, elapsed) = ((Int(ticks) + 1) * 1_000, latency + tick + ticks * tick)
     _ = chooser.start()
-    chooser.report(0, wait)
+    chooser.report(0, latency)
     chooser.report(bytes, elapsed)
     if is_canceled { chooser.cancel() } else { chooser.finish(bytes, elapsed) }
     expect chooser.throughput() == 100_000
@@ -154,7 +154,7 @@ test "on a steady link whose silence is reported, the forecast and a plan's stal
     plan = chooser.plan() else panic("three chunks are left")
     var buffered = chooser.buffered(), stall = 0s
     for quality in plan.qualities {
-      left = min(buffered, 30s) - wait - sizes[quality] / 1_000 * tick
+      left = min(buffered, 30s) - latency - sizes[quality] / 1_000 * tick
       stall += max(0s - left, 0s)
       buffered = max(left, 0s) + 1s
     }

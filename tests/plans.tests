@@ -61,7 +61,7 @@ test "stalls that are too long for a Duration still aren't taken to be equal" {
   expect chooser.plan() == Plan { qualities: [0, 0], stall: (1 << 60) * 1us }
 }
 
-test "a full buffer is waited on" {
+test "wait is how far the buffer is over max_buffer" {
   var chooser = Chooser(video(9), Options { max_buffer: 3s, reserve: 1s })
   _ = fetch(edit chooser, 2_000_000)
   expect chooser.wait() == 0s
