@@ -320,9 +320,9 @@ pub fn Chooser.finish(edit self, bytes: Int, elapsed: Duration, request: Request
   @report(bytes, elapsed, request)
   finished = @download.take() else panic("report succeeds only while a download is running")
 
-  // An empty chunk's time is all latency, and one that took no time came from a cache.
-  if bytes > 0 and elapsed > 0s {
-    @forecast.record(bytes, elapsed, finished.latency(@options.restart_delay))
+  // An empty chunk's time is all latency, so it says nothing about throughput.
+  if bytes > 0 and finished.measurement(@options.restart_delay) is some(measurement) {
+    @forecast.record(measurement)
   } else {
     @forecast.count_unmeasured()
   }
@@ -342,8 +342,9 @@ pub fn Chooser.cancel(edit self, request: Request? = none) fails Misuse {
 
   @check_running(request)
   canceled = @download.take() else fail :not_downloading
-  latency = canceled.latency(@options.restart_delay)
-  @forecast.record(canceled.latest.bytes, canceled.latest.elapsed, latency)
+  if canceled.measurement(@options.restart_delay) is some(measurement) {
+    @forecast.record(measurement)
+  }
 }
 
 // Returns advice to abandon the running download, or none if it's best left alone or there isn't
@@ -591,12 +592,13 @@ spec fn Chooser.has_measured_download_of(self, before: Chooser) -> Bool {
 }
 
 // Whether the forecast has taken in the download that `before` was running, with these final
-// totals and its latency.
+// totals and its latency. One that took no time leaves the forecast as it was.
 spec fn Chooser.has_measured(self, before: Chooser, bytes: Int, elapsed: Duration) -> Bool {
   ended = before.download else return false
+  if elapsed == 0s { return identical(@forecast, before.forecast) }
   silence = min(ended.silence, @options.restart_delay)
   latency = if bytes > 0 and silence < elapsed { silence } else { 0s }
-  @forecast.has_recorded(before.forecast, bytes, elapsed, latency)
+  @forecast.has_recorded(before.forecast, bytes, elapsed - latency, latency)
 }
 
 // Whether a request is for the chunk that the buffer needs next, at one of its sizes.

@@ -10,6 +10,10 @@ pub data Request { chunk: Size, quality: Quality, size: ByteCount }
 // A download's totals at some time.
 pub data Progress { bytes: ByteCount = 0, elapsed: Span = 0s }
 
+// What an ended download showed about the link. Its two times add up to its elapsed time.
+pub data Measurement { bytes: ByteCount, transfer_time: Duration, latency: Span }
+  where transfer_time > 0s
+
 pub type Download {
   pub readonly request: Request,
   pub readonly latest: Progress = Progress {},
@@ -48,9 +52,16 @@ pub fn Download.report(edit self, bytes: ByteCount, elapsed: Span) {
   if elapsed - @newer.elapsed >= @newer.elapsed { (@older, @newer) = (@newer, @latest) }
 }
 
+// Measures a download that has ended. One that took no time says nothing about the link.
+pub fn Download.measurement(self, restart_delay: Span) -> Measurement? {
+  if @latest.elapsed == 0s { return none }
+  latency = @latency(restart_delay)
+  Measurement { bytes: @latest.bytes, transfer_time: @latest.elapsed - latency, latency }
+}
+
 // How much of an ended download's time was latency. A silence that's longer than `restart_delay`,
 // or that no bytes came after, is the link's fault, and has to count against its throughput.
-pub fn Download.latency(self, restart_delay: Span) -> Span {
+fn Download.latency(self, restart_delay: Span) -> Span {
   latency = min(@silence, restart_delay)
   if @latest.bytes == 0 or latency == @latest.elapsed { 0s } else { latency }
 }

@@ -1,5 +1,6 @@
 // Forecasts throughput from the last few downloads, and discounts it by how wrong it has been.
 
+import ./download { Measurement }
 import ./throughput { ByteCount, Span, Throughput, bytes_in, measure, micros_per_second, rate_of }
 
 // How many downloads are remembered. The upper limit keeps their totals inside an i128.
@@ -8,7 +9,7 @@ pub type History = Int where 1 <= it <= 65_535
 // More bytes than the fastest link could carry in the longest time.
 const largest_error = i128(1) << 104
 
-// `transfer_time` is the download's elapsed time less its latency.
+// A download's Measurement, and two things that are worked out from it.
 // `error` is how far `bytes` was from what the forecast had expected in that time, either way.
 // `throughput` is kept so that a long history isn't divided out again for every forecast.
 type Sample {
@@ -90,16 +91,11 @@ pub fn Forecast.longest_latency(self) -> Span {
   @samples.max_by(sample => sample.latency)?.latency else 0s
 }
 
-// Takes in a download's totals. Its throughput is measured over its time less its latency.
-pub fn Forecast.record(edit self, bytes: ByteCount, elapsed: Span, latency: Span = 0s) {
-  proved require latency == 0s or latency < elapsed
+// Takes in a download that has ended.
+pub fn Forecast.record(edit self, measurement: Measurement) {
+  claim @has_recorded(old self, measurement.bytes, measurement.transfer_time, measurement.latency)
 
-  claim @has_recorded(old self, bytes, elapsed, latency)
-
-  // What took no time says nothing about the link.
-  if elapsed == 0s { return }
-
-  transfer_time = elapsed - latency
+  Measurement { bytes, transfer_time, latency } = measurement
 
   // The first guess wasn't a forecast, so it isn't held against the ones that follow.
   error = if @samples.is_empty() { 0 } else { (bytes_in(transfer_time, @expected()) - bytes).abs() }
@@ -153,19 +149,17 @@ pub spec fn Forecast.has_recorded(
   self,
   before: Forecast,
   bytes: Int,
-  elapsed: Duration,
+  transfer_time: Duration,
   latency: Duration,
 ) -> Bool {
-  if elapsed == 0s { return identical(self, before) }
   newest = @samples.last() else return false
-  micros = elapsed.micros() - latency.micros()
-  foreseen = (before.average() * micros).floor_div(micros_per_second)
+  foreseen = (before.average() * transfer_time.micros()).floor_div(micros_per_second)
   @has_settings(before.first_guess, before.history)
     and @samples.size == min(before.samples.size + 1, @history)
     and @samples[..@samples.size - 1] == before.samples.last_items(@samples.size - 1)
     and @unmeasured == 0
     and newest.bytes == bytes
-    and newest.transfer_time.micros() == micros
+    and newest.transfer_time == transfer_time
     and newest.latency == latency
     and newest.error == if before.is_unused() { 0 } else { max(foreseen - bytes, bytes - foreseen) }
 }

@@ -1,6 +1,15 @@
+import ./download { Download, Request }
+
+// Takes in a download that ended with these totals, and had no latency.
+fn Forecast.end_download(edit self, bytes: ByteCount, elapsed: Span) {
+  var download = Download(Request { chunk: 0, quality: 0, size: bytes })
+  download.report(bytes, elapsed)
+  if download.measurement(0s) is some(measurement) { @record(measurement) }
+}
+
 fn after(downloads: [(ByteCount, Span)], history: History = 5) -> Forecast {
   var forecast = Forecast(77, history)
-  for (bytes, elapsed) in downloads { forecast.record(bytes, elapsed) }
+  for (bytes, elapsed) in downloads { forecast.end_download(bytes, elapsed) }
   forecast
 }
 
@@ -36,7 +45,7 @@ test "old downloads and their errors are forgotten" {
   expect forecast.expected() == 2_000 and forecast.discounted() == 1_142
 
   // That leaves just the errors of a link that swings by 1,000 either side of its average.
-  forecast.record(3_000, 1s)
+  forecast.end_download(3_000, 1s)
   expect forecast.expected() == 2_000 and forecast.discounted() == 1_333
 }
 
@@ -64,7 +73,7 @@ test "after `history` unmeasured chunks, just a forecast that's under the first 
 test "the largest numbers don't overflow" {
   var forecast = after([(Int.max_value(), 1us)])
   expect forecast.discounted() == Int.max_value()
-  forecast.record(0, (1 << 60) * 1us)
+  forecast.end_download(0, (1 << 60) * 1us)
   expect forecast.expected() == 7_999_999 and forecast.discounted() == 1
 }
 
