@@ -350,11 +350,17 @@ pub fn Chooser.cancel(edit self, request: Request? = none) fails Misuse {
 // Returns advice to abandon the running download, or none if it's best left alone or there isn't
 // one. Ask after each `report`.
 pub fn Chooser.advice(self) -> Advice? {
-  claim (result is not none) == (@has_run_long_enough() and @has_better_size())
-  claim if result is some(advice) { @is_worth_switching_to(advice.replacement) }
-  claim if result is some(advice) { @has_true_times(advice) }
-  claim if result is some(advice) { @begins_best_plan(advice.replacement) }
-  claim if result is some(advice) { @is_in_time_or_soonest(advice.replacement) }
+  claim (result is not none)
+    == (@has_run_long_enough() and @pace() is some(pace) and @has_better_size(pace))
+
+  claim if result is some(advice) {
+    @pace() is some(pace)
+      and @is_worth_switching_to(advice.replacement, pace)
+      and @has_true_times(advice, pace)
+      and @begins_best_plan(advice.replacement, pace)
+      and @is_in_time_or_soonest(advice.replacement, pace)
+  }
+
   claim if result is some(advice) { @costs_nothing_extra(advice.replacement) }
 
   // Whatever the throughput turns out to be, there's less to fetch than there was.
@@ -369,29 +375,18 @@ pub fn Chooser.advice(self) -> Advice? {
   }
 
   running = try @download
+  if not @is_ready_to_judge(running) { return none }
 
-  // A slow spell may pass, so a download can spend half of the buffer before it's judged.
-  if running.latest.elapsed < max(@buffered(), @options.grace) { return none }
-  delay = @options.restart_delay
-  recent = try running.recent_throughput(delay)
-  time_left = transfer_micros(running.bytes_left(), recent)
-  if time_left <= @buffered().micros() { return none }
+  recent = try running.recent_throughput(@options.restart_delay)
+  micros_left = transfer_micros(running.bytes_left(), recent)
+  if not @is_late(micros_left) or not @is_any_size_sooner(micros_left, recent) { return none }
 
-  // Planning is slow. Its choice is sooner whenever any size is, so the smallest settles that.
-  smallest = @stream.chunks[@stream.next].sizes.min() else panic("every chunk has a size")
-  if transfer_micros(smallest, recent) + delay.micros() >= time_left { return none }
-
-  // The replacement's latency is `restart_delay`, which comes out of the buffer.
-  slowed = Outlook {
-    ..@outlook(),
-    throughput: recent,
-    buffered: max(@buffered() - delay, 0s),
-    latency: 0s,
+  replacement = @best_replacement(recent)
+  Advice {
+    replacement,
+    finishes_in: to_duration(@replacement_micros(replacement.size, recent)),
+    instead_of: to_duration(micros_left),
   }
-
-  replacement = @request_at(best_plan(slowed, @goals())[0])
-  new_time = transfer_micros(replacement.size, recent) + delay.micros()
-  Advice { replacement, finishes_in: to_duration(new_time), instead_of: to_duration(time_left) }
 }
 
 // Follows `advice`, if there is any: cancels the running download, begins its replacement, and
@@ -400,7 +395,8 @@ pub fn Chooser.advice(self) -> Advice? {
 pub fn Chooser.abandon_if_slow(edit self) -> Request? {
   claim result == (old self).advice()?.replacement
   claim if result is some(request) {
-    (old self).is_worth_switching_to(request)
+    (old self).pace() is some(pace)
+      and (old self).is_worth_switching_to(request, pace)
       and @download == Download(request)
       and @has_measured_download_of(old self)
   } else {
@@ -412,6 +408,36 @@ pub fn Chooser.abandon_if_slow(edit self) -> Request? {
   advice = try @advice()
   @cancel() catch _ { panic("there's advice only while a download is running") }
   @begin(advice.replacement.quality)
+}
+
+// A slow spell may pass, so a download can spend half of the buffer before it's judged.
+fn Chooser.is_ready_to_judge(self, running: Download) -> Bool {
+  running.latest.elapsed >= max(@buffered(), @options.grace)
+}
+
+fn Chooser.is_late(self, micros_left: i128) -> Bool { micros_left > @buffered().micros() }
+
+// Planning is slow. Its choice is sooner whenever any size is, so the smallest settles that.
+fn Chooser.is_any_size_sooner(self, micros_left: i128, recent: Throughput) -> Bool {
+  proved require not @is_downloaded()
+
+  smallest = @stream.chunks[@stream.next].sizes.min() else panic("every chunk has a size")
+  @replacement_micros(smallest, recent) < micros_left
+}
+
+// Plans again at the download's recent throughput. The replacement's latency is `restart_delay`,
+// which comes out of the buffer.
+fn Chooser.best_replacement(self, recent: Throughput) -> Request {
+  proved require not @is_downloaded()
+
+  buffered = max(@buffered() - @options.restart_delay, 0s)
+  slowed = Outlook { ..@outlook(), throughput: recent, buffered, latency: 0s }
+  @request_at(best_plan(slowed, @goals())[0])
+}
+
+// How long from now a replacement of this size would take to finish.
+fn Chooser.replacement_micros(self, size: ByteCount, recent: Throughput) -> i128 {
+  transfer_micros(size, recent) + @options.restart_delay.micros()
 }
 
 // Takes time out of the buffer. Time that's spent paused or stalled isn't consumed.
@@ -626,46 +652,47 @@ spec fn Chooser.has_run_long_enough(self) -> Bool {
   running.latest.elapsed >= @options.grace and running.latest.elapsed >= @buffered()
 }
 
+// The running download's recent throughput, and how long the rest of it would take at that rate.
+spec data Pace { rate: Throughput, micros_left: Int }
+
+spec fn Chooser.pace(self) -> Pace? {
+  running = try @download
+  rate = try running.recent_throughput(@options.restart_delay)
+  Pace { rate, micros_left: micros_to_fetch(running.request.size - running.latest.bytes, rate) }
+}
+
 // Whether the running download is predicted to stall, and one of this size to finish sooner, even
 // though it starts late and from nothing.
-spec fn Chooser.is_better_size(self, size: Int) -> Bool {
-  running = @download else return false
-  rate = running.recent_throughput(@options.restart_delay) else return false
-  time_left = micros_to_fetch(running.request.size - running.latest.bytes, rate)
-  time_left > @buffered().micros() and @micros_to_replace(size, rate) < time_left
+spec fn Chooser.is_better_size(self, size: Int, pace: Pace) -> Bool {
+  pace.micros_left > @buffered().micros() and @micros_to_replace(size, pace) < pace.micros_left
 }
 
-spec fn Chooser.has_better_size(self) -> Bool {
+spec fn Chooser.has_better_size(self, pace: Pace) -> Bool {
   chunk = @stream.chunks.get(@stream.next) else return false
-  any size in chunk.sizes { @is_better_size(size) }
+  any size in chunk.sizes { @is_better_size(size, pace) }
 }
 
-spec fn Chooser.is_worth_switching_to(self, replacement: Request) -> Bool {
-  is_next(@stream, replacement) and @is_better_size(replacement.size)
+spec fn Chooser.is_worth_switching_to(self, replacement: Request, pace: Pace) -> Bool {
+  is_next(@stream, replacement) and @is_better_size(replacement.size, pace)
 }
 
-spec fn Chooser.has_true_times(self, advice: Advice) -> Bool {
-  running = @download else return false
-  rate = running.recent_throughput(@options.restart_delay) else return false
-  new_time = @micros_to_replace(advice.replacement.size, rate)
-  time_left = micros_to_fetch(running.request.size - running.latest.bytes, rate)
+spec fn Chooser.has_true_times(self, advice: Advice, pace: Pace) -> Bool {
+  new_time = @micros_to_replace(advice.replacement.size, pace)
   advice.finishes_in.micros() == min(new_time, longest_micros)
-    and advice.instead_of.micros() == min(time_left, longest_micros)
+    and advice.instead_of.micros() == min(pace.micros_left, longest_micros)
 }
 
 // Whether a replacement is the first choice of the best plan, which no other would stall less than,
 // at the running download's throughput, once `restart_delay` has been played out of the buffer.
 // That plan keeps to the cap if it's safe to.
-spec fn Chooser.begins_best_plan(self, replacement: Request) -> Bool {
-  running = @download else return false
-  rate = running.recent_throughput(@options.restart_delay) else return false
+spec fn Chooser.begins_best_plan(self, replacement: Request, pace: Pace) -> Bool {
   left = if @buffered() > @options.restart_delay {
     @buffered() - @options.restart_delay
   } else {
     0s
   }
 
-  ahead = Outlook { ..@outlook(), throughput: rate, buffered: left, latency: 0s }
+  ahead = Outlook { ..@outlook(), throughput: pace.rate, buffered: left, latency: 0s }
   any plan: List<Quality> {
     plan.first() == replacement.quality
       and ahead.is_safest(plan)
@@ -676,15 +703,13 @@ spec fn Chooser.begins_best_plan(self, replacement: Request) -> Bool {
 
 // Whether a replacement is predicted to arrive before the buffer is empty, or else as soon as any
 // size could. This is the harm that a bad plan would do, so it's stated without one.
-spec fn Chooser.is_in_time_or_soonest(self, replacement: Request) -> Bool {
-  running = @download else return false
-  rate = running.recent_throughput(@options.restart_delay) else return false
+spec fn Chooser.is_in_time_or_soonest(self, replacement: Request, pace: Pace) -> Bool {
   chunk = @stream.chunks.get(@stream.next) else return false
-  arrival = @micros_to_replace(replacement.size, rate)
+  arrival = @micros_to_replace(replacement.size, pace)
   arrival <= @buffered().micros()
-    or every size in chunk.sizes { arrival <= @micros_to_replace(size, rate) }
+    or every size in chunk.sizes { arrival <= @micros_to_replace(size, pace) }
 }
 
-spec fn Chooser.micros_to_replace(self, size: Int, rate: Throughput) -> Int {
-  @options.restart_delay.micros() + micros_to_fetch(size, rate)
+spec fn Chooser.micros_to_replace(self, size: Int, pace: Pace) -> Int {
+  @options.restart_delay.micros() + micros_to_fetch(size, pace.rate)
 }
