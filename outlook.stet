@@ -47,39 +47,40 @@ pub fn Outlook.micros_gained(self, at: Size) -> Int {
   @chunks[at].duration.micros() - if at == 0 { @skipped.micros() } else { 0 }
 }
 
-// Returns each chunk's smallest quality, or the best of those that tie. It's only above the cap if
-// none within the cap is as small.
-pub fn Outlook.smallest_plan(self, cap: Cap) -> List<Quality> {
+// Returns the plan that takes each chunk at its smallest size, even if that's above the cap. The
+// cap only settles ties: the best quality of that size within it wins, or else the best above it.
+pub fn Outlook.smallest_at_any_quality(self, cap: Cap) -> List<Quality> {
   proved require @is_sound()
 
-  claim @is_the_smallest(result, cap)
+  claim @is_smallest_at_any_quality(result, cap)
 
-  var plan = @smallest_plan_within(cap)
+  var plan = @smallest_within_cap(cap)
   if cap >= @chunks[0].sizes.size - 1 { return plan }
 
   for at, chunk in @chunks {
-    quality = smallest(chunk.sizes)
+    quality = quality_of_smallest(chunk.sizes)
     if chunk.sizes[quality] < chunk.sizes[plan[at]] { plan[at] = quality }
   }
 
   plan
 }
 
-// Returns each chunk's smallest quality among those within the cap, or the best of those that tie.
-pub fn Outlook.smallest_plan_within(self, cap: Cap) -> List<Quality> {
+// Returns the plan that takes each chunk at its smallest size within the cap. The best quality of
+// that size wins a tie.
+pub fn Outlook.smallest_within_cap(self, cap: Cap) -> List<Quality> {
   proved require @is_sound()
 
-  claim @is_the_smallest_within(result, cap)
+  claim @is_smallest_within_cap(result, cap)
 
   var plan = List<Quality>()
   for chunk in @chunks {
-    plan.push(smallest(chunk.sizes[..min(cap, chunk.sizes.size - 1) + 1]))
+    plan.push(quality_of_smallest(chunk.sizes[..min(cap, chunk.sizes.size - 1) + 1]))
   }
 
   plan
 }
 
-fn smallest(sizes: [Int]) -> Quality {
+fn quality_of_smallest(sizes: [Int]) -> Quality {
   require sizes.size > 0
 
   claim result < sizes.size and every size in sizes { sizes[result] <= size }
@@ -110,7 +111,8 @@ pub spec fn Outlook.starts_plan(self, qualities: [Quality]) -> Bool {
     and every at, quality in qualities { quality < @chunks[at].sizes.size }
 }
 
-pub spec fn Outlook.is_smallest(self, qualities: [Quality]) -> Bool {
+// Whether these qualities take each of their chunks at its smallest size, however ties are settled.
+pub spec fn Outlook.takes_fewest_bytes(self, qualities: [Quality]) -> Bool {
   @starts_plan(qualities) and every at, quality in qualities {
     every size in @chunks[at].sizes { @chunks[at].sizes[quality] <= size }
   }
@@ -118,9 +120,9 @@ pub spec fn Outlook.is_smallest(self, qualities: [Quality]) -> Bool {
 
 // Whether this is the plan that takes each chunk at its smallest, and the best quality of that
 // size, which is within the cap if any of that size is.
-pub spec fn Outlook.is_the_smallest(self, qualities: [Quality], cap: Cap) -> Bool {
+pub spec fn Outlook.is_smallest_at_any_quality(self, qualities: [Quality], cap: Cap) -> Bool {
   @is_plan(qualities)
-    and @is_smallest(qualities)
+    and @takes_fewest_bytes(qualities)
     and @saves_bytes_above(qualities, cap)
     and every at, quality in qualities {
       every better, size in @chunks[at].sizes {
@@ -132,7 +134,7 @@ pub spec fn Outlook.is_the_smallest(self, qualities: [Quality], cap: Cap) -> Boo
 }
 
 // The same, as if there were no qualities above the cap.
-pub spec fn Outlook.is_the_smallest_within(self, qualities: [Quality], cap: Cap) -> Bool {
+pub spec fn Outlook.is_smallest_within_cap(self, qualities: [Quality], cap: Cap) -> Bool {
   @is_plan(qualities) and is_within(qualities, cap) and every at, quality in qualities {
     every other, size in @chunks[at].sizes {
       if other <= cap {
@@ -164,7 +166,7 @@ pub spec fn saves_bytes(chunk: Chunk, quality: Quality, cap: Cap) -> Bool {
 
 // Whether no plan stalls less than this one, or has a smaller first chunk with nothing buffered.
 pub spec fn Outlook.is_as_safe_as_any(self, qualities: [Quality]) -> Bool {
-  @is_safest(qualities) and if @buffered == 0s { @is_smallest(qualities.first_items(1)) }
+  @is_safest(qualities) and if @buffered == 0s { @takes_fewest_bytes(qualities.first_items(1)) }
 }
 
 pub spec fn Outlook.is_safe_to_keep_to(self, cap: Cap) -> Bool {
@@ -223,19 +225,19 @@ pub spec fn Outlook.is_prompt(self, quality: Quality) -> Bool {
 
 // No plan stalls for less than one that's no larger at any chunk, or ends with more in the buffer.
 // Nor can it make up later for a stall at its first chunk.
-pub proof fn smallest_is_safest(outlook: Outlook, least: [Quality], other: [Quality]) {
-  require outlook.starts_plan(least), outlook.starts_plan(other), least.size == other.size
-  require every at, quality in least {
+pub proof fn smaller_is_safer(outlook: Outlook, smaller: [Quality], other: [Quality]) {
+  require outlook.starts_plan(smaller), outlook.starts_plan(other), smaller.size == other.size
+  require every at, quality in smaller {
     outlook.chunks[at].sizes[quality] <= outlook.chunks[at].sizes[other[at]]
   }
 
-  claim outlook.stall_of(least) <= outlook.stall_of(other)
-  claim outlook.level_after(least) >= outlook.level_after(other)
-  claim if least.size > 0 and outlook.stall_of(other) == outlook.stall_of(least) {
-    outlook.stall_of(other[..1]) == outlook.stall_of(least[..1])
+  claim outlook.stall_of(smaller) <= outlook.stall_of(other)
+  claim outlook.level_after(smaller) >= outlook.level_after(other)
+  claim if smaller.size > 0 and outlook.stall_of(other) == outlook.stall_of(smaller) {
+    outlook.stall_of(other[..1]) == outlook.stall_of(smaller[..1])
   }
 
-  if least.size > 0 {
-    smallest_is_safest(outlook, least[..least.size - 1], other[..other.size - 1])
+  if smaller.size > 0 {
+    smaller_is_safer(outlook, smaller[..smaller.size - 1], other[..other.size - 1])
   }
 }

@@ -31,10 +31,11 @@ test "the smallest plan goes by size, and takes the better quality in a tie" {
   uneven =
     [[1, 2, 3], [5, 4, 6], [7, 7, 7]].map(sizes => Chunk { duration: 1s, sizes: copy sizes[..] })
   outlook = Outlook { chunks: uneven, throughput: 1, buffered: 0s, max_buffer: 1h }
-  expect outlook.smallest_plan(no_cap) == [0, 1, 2]
+  expect outlook.smallest_at_any_quality(no_cap) == [0, 1, 2]
 
   // A tie never takes it above the cap, but a smaller size does.
-  expect outlook.smallest_plan(1) == [0, 1, 1] and outlook.smallest_plan(0) == [0, 1, 0]
-  expect outlook.smallest_plan_within(1) == [0, 1, 1]
-  expect outlook.smallest_plan_within(0) == [0, 0, 0]
+  expect outlook.smallest_at_any_quality(1) == [0, 1, 1]
+    and outlook.smallest_at_any_quality(0) == [0, 1, 0]
+  expect outlook.smallest_within_cap(1) == [0, 1, 1]
+  expect outlook.smallest_within_cap(0) == [0, 0, 0]
 }

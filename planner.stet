@@ -1,6 +1,6 @@
 // Compares plans for the next few chunks, and picks the best.
 
-import ./outlook { Outlook, is_within, smallest_is_safest }
+import ./outlook { Outlook, is_within, smaller_is_safer }
 import ./stream { Cap, Quality, no_cap }
 import ./throughput { Span }
 
@@ -33,7 +33,7 @@ data Outcome {
   score: i128,
 }
 
-// Examines the smallest plan, and every plan that switches quality at most once. Only a plan's
+// Examines the baseline plan, and every plan that switches quality at most once. Only a plan's
 // first choice is acted on before the next is made, so a stream can still switch at every chunk.
 pub fn best_plan(outlook: Outlook, goals: Goals) -> List<Quality> {
   proved require outlook.is_sound()
@@ -46,14 +46,14 @@ pub fn best_plan(outlook: Outlook, goals: Goals) -> List<Quality> {
 
   // Only the first choice is acted on, so a stall that can't be avoided isn't brought forward.
   claim outlook.is_prompt(result[0])
-  claim if outlook.buffered == 0s { outlook.is_smallest(result[..1]) }
+  claim if outlook.buffered == 0s { outlook.takes_fewest_bytes(result[..1]) }
 
   // The cap is only passed where it has to be, and never for more bytes.
   claim if outlook.is_safe_to_keep_to(goals.cap) { is_within(result, goals.cap) }
   claim outlook.saves_bytes_above(result, goals.cap)
 
-  least = least_plan(outlook, goals)
-  var best = copy least, best_outcome = judge(outlook, goals, best)
+  baseline = baseline_plan(outlook, goals)
+  var best = copy baseline, best_outcome = judge(outlook, goals, best)
 
   size = outlook.chunks.size
   quality_count = outlook.chunks[0].sizes.size
@@ -61,31 +61,31 @@ pub fn best_plan(outlook: Outlook, goals: Goals) -> List<Quality> {
   for first in 0..quality_count {
     invariant if outlook.buffered == 0s {
       best_outcome.stalled_bytes == outlook.chunks[0].sizes[best[0]]
-        and best_outcome.stalled_bytes <= outlook.chunks[0].sizes[least[0]]
+        and best_outcome.stalled_bytes <= outlook.chunks[0].sizes[baseline[0]]
     }
 
-    invariant is_leading(outlook, goals, least, best, best_outcome)
+    invariant is_leading(outlook, goals, baseline, best, best_outcome)
 
     // The plans that start lower than `first` have all been examined, and the best of them leads.
-    invariant best == least or best[0] < first
-    invariant wins_up_to(outlook, goals, least, best, first, 0, 0)
+    invariant best == baseline or best[0] < first
+    invariant wins_up_to(outlook, goals, baseline, best, first, 0, 0)
 
     for second in 0..quality_count {
-      invariant wins_up_to(outlook, goals, least, best, first, second, 0)
+      invariant wins_up_to(outlook, goals, baseline, best, first, second, 0)
 
       // With one quality, it makes no difference where the switch is.
       switch_end = if first == second { 2 } else { size }
       for switch_at in 1..switch_end {
-        invariant is_leading(outlook, goals, least, best, best_outcome)
-        invariant best == least or best[0] <= first
-        invariant wins_up_to(outlook, goals, least, best, first, second, switch_at)
+        invariant is_leading(outlook, goals, baseline, best, best_outcome)
+        invariant best == baseline or best[0] <= first
+        invariant wins_up_to(outlook, goals, baseline, best, first, second, switch_at)
 
         for at in 0..size {
           plan[at] = if at < switch_at { first } else { second }
         }
 
         prove switches_at(plan, switch_at)
-        if max(first, second) > goals.cap and not only_exceeds_with(goals.cap, least, plan) {
+        if max(first, second) > goals.cap and not only_exceeds_with(goals.cap, baseline, plan) {
           continue
         }
 
@@ -98,51 +98,52 @@ pub fn best_plan(outlook: Outlook, goals: Goals) -> List<Quality> {
     }
   }
 
-  proof smallest_is_safest(outlook, outlook.smallest_plan(goals.cap), best)
+  proof smaller_is_safer(outlook, outlook.smallest_at_any_quality(goals.cap), best)
   best
 }
 
-// Returns the smallest plan within the cap, unless the smallest of all is safer. That can happen
-// because a better quality may be smaller than a worse one.
-fn least_plan(outlook: Outlook, goals: Goals) -> List<Quality> {
+// Returns the plan that the others have to beat, which is as safe as any. It's the smallest within
+// the cap, unless the smallest at any quality is safer. That can happen because a better quality
+// may be smaller than a worse one.
+fn baseline_plan(outlook: Outlook, goals: Goals) -> List<Quality> {
   proved require outlook.is_sound()
 
-  claim is_least(outlook, goals, result)
+  claim is_baseline_plan(outlook, goals, result)
   claim outlook.is_as_safe_as_any(result) and outlook.saves_bytes_above(result, goals.cap)
   claim if outlook.is_safe_to_keep_to(goals.cap) { is_within(result, goals.cap) }
 
-  least = outlook.smallest_plan(goals.cap)
+  smallest = outlook.smallest_at_any_quality(goals.cap)
   prove every other: List<Quality> {
-    if outlook.is_plan(other) { outlook.stall_of(least) <= outlook.stall_of(other) }
+    if outlook.is_plan(other) { outlook.stall_of(smallest) <= outlook.stall_of(other) }
   } by {
-    if outlook.is_plan(other) { smallest_is_safest(outlook, least, other) }
+    if outlook.is_plan(other) { smaller_is_safer(outlook, smallest, other) }
   }
 
-  if least.all(quality => quality <= goals.cap) { return least }
+  if smallest.all(quality => quality <= goals.cap) { return smallest }
 
-  within = outlook.smallest_plan_within(goals.cap)
+  within = outlook.smallest_within_cap(goals.cap)
   prove every other: List<Quality> {
     if outlook.is_plan(other) and is_within(other, goals.cap) {
       outlook.stall_of(within) <= outlook.stall_of(other)
     }
   } by {
     if outlook.is_plan(other) and is_within(other, goals.cap) {
-      smallest_is_safest(outlook, within, other)
+      smaller_is_safer(outlook, within, other)
     }
   }
 
-  is_safer = judge(outlook, goals, least).is_better_than(judge(outlook, goals, within))
-  if is_safer { least } else { within }
+  is_safer = judge(outlook, goals, smallest).is_better_than(judge(outlook, goals, within))
+  if is_safer { smallest } else { within }
 }
 
-// Whether each quality of a plan that's above the cap is the one that `least` has there.
-fn only_exceeds_with(cap: Cap, least: [Quality], plan: [Quality]) -> Bool {
-  proved require least.size == plan.size
+// Whether each quality of a plan that's above the cap is the one that `baseline` has there.
+fn only_exceeds_with(cap: Cap, baseline: [Quality], plan: [Quality]) -> Bool {
+  proved require baseline.size == plan.size
 
-  claim result == is_allowed(cap, least, plan)
+  claim result == is_allowed(cap, baseline, plan)
 
   for at, quality in plan {
-    if quality > cap and quality != least[at] { return false }
+    if quality > cap and quality != baseline[at] { return false }
   }
 
   true
@@ -152,28 +153,28 @@ fn judge(outlook: Outlook, goals: Goals, plan: [Quality]) -> Outcome {
   proved require outlook.is_sound() and outlook.is_plan(plan)
 
   claim result.stall == outlook.stall_of(plan)
-  claim (
-    result.stall,
-    result.stalled_bytes,
-    result.chunks_above_cap,
-    result.short_of_reserve,
-    -result.score,
-  ) == rank_of(outlook, goals, plan)
+  claim result.rank() == rank_of(outlook, goals, plan)
 
   prediction = outlook.predict(plan)
+
+  // With no cap the count would be 0 anyway. It's skipped for speed, since every plan is judged.
+  chunks_above_cap = if goals.cap == no_cap {
+    0
+  } else {
+    plan.count(quality => quality > goals.cap)
+  }
+
   Outcome {
     stall: prediction.stall,
     stalled_bytes: if outlook.buffered == 0s { outlook.chunks[0].sizes[plan[0]] } else { 0 },
-    chunks_above_cap: if goals.cap == no_cap {
-      0
-    } else {
-      plan.count(quality => quality > goals.cap)
-    },
+    chunks_above_cap,
     short_of_reserve: max(goals.reserve.micros() - prediction.buffered, 0),
     score: score(outlook, goals, plan),
   }
 }
 
+// Lower is better in every field but the score, so the two scores change sides. Negating them would
+// do the same, but could overflow.
 fn Outcome.is_better_than(self, other: Outcome) -> Bool {
   (@stall, @stalled_bytes, @chunks_above_cap, @short_of_reserve, other.score)
     < (other.stall, other.stalled_bytes, other.chunks_above_cap, other.short_of_reserve, @score)
@@ -207,15 +208,15 @@ pub fn score(outlook: Outlook, goals: Goals, plan: [Quality]) -> i128 {
 
 // Whether this is the plan that wins among those that are examined.
 pub spec fn is_best(outlook: Outlook, goals: Goals, plan: [Quality]) -> Bool {
-  any least: List<Quality> {
-    is_least(outlook, goals, least)
-      and is_contender(outlook, goals, least, plan)
+  any baseline: List<Quality> {
+    is_baseline_plan(outlook, goals, baseline)
+      and is_contender(outlook, goals, baseline, plan)
       and every other: List<Quality> {
         every at in 1..=other.size {
           if outlook.is_plan(other)
               and switches_at(other, at)
-              and is_allowed(goals.cap, least, other) {
-            wins(outlook, goals, least, plan, other)
+              and is_allowed(goals.cap, baseline, other) {
+            wins(outlook, goals, baseline, plan, other)
           }
         }
       }
@@ -223,17 +224,17 @@ pub spec fn is_best(outlook: Outlook, goals: Goals, plan: [Quality]) -> Bool {
 }
 
 // Whether this is the smallest plan within the cap, if it's safe to keep to that, or else the
-// smallest of all.
-spec fn is_least(outlook: Outlook, goals: Goals, plan: [Quality]) -> Bool {
+// smallest at any quality.
+spec fn is_baseline_plan(outlook: Outlook, goals: Goals, plan: [Quality]) -> Bool {
   if outlook.is_safe_to_keep_to(goals.cap) {
-    outlook.is_the_smallest_within(plan, goals.cap)
+    outlook.is_smallest_within_cap(plan, goals.cap)
   } else {
-    outlook.is_the_smallest(plan, goals.cap)
+    outlook.is_smallest_at_any_quality(plan, goals.cap)
   }
 }
 
-spec fn is_allowed(cap: Cap, least: [Quality], plan: [Quality]) -> Bool {
-  every at, quality in plan { quality <= cap or least.get(at) == quality }
+spec fn is_allowed(cap: Cap, baseline: [Quality], plan: [Quality]) -> Bool {
+  every at, quality in plan { quality <= cap or baseline.get(at) == quality }
 }
 
 // Whether a plan keeps one quality before this position, and one from there on.
@@ -243,27 +244,27 @@ spec fn switches_at(plan: [Quality], position: Int) -> Bool {
   }
 }
 
-// Whether a plan is the smallest one, or switches at most once and is better than that.
-spec fn is_contender(outlook: Outlook, goals: Goals, least: [Quality], plan: [Quality]) -> Bool {
-  plan == least
+// Whether a plan is the baseline, or switches at most once and is better than that.
+spec fn is_contender(outlook: Outlook, goals: Goals, baseline: [Quality], plan: [Quality]) -> Bool {
+  plan == baseline
     or (outlook.is_plan(plan)
-      and is_allowed(goals.cap, least, plan)
-      and rank_of(outlook, goals, plan) < rank_of(outlook, goals, least)
+      and is_allowed(goals.cap, baseline, plan)
+      and rank_of(outlook, goals, plan) < rank_of(outlook, goals, baseline)
       and any at in 1..=plan.size { switches_at(plan, at) })
 }
 
-// If plans tie, the smallest plan wins, and then the one with the lower first quality.
+// If plans tie, the baseline wins, and then the one with the lower first quality.
 spec fn wins(
   outlook: Outlook,
   goals: Goals,
-  least: [Quality],
+  baseline: [Quality],
   plan: [Quality],
   other: [Quality],
 ) -> Bool {
   ours = rank_of(outlook, goals, plan)
   theirs = rank_of(outlook, goals, other)
   ours < theirs
-    or (ours == theirs and (plan == least or (plan.first() else 0) <= (other.first() else 0)))
+    or (ours == theirs and (plan == baseline or (plan.first() else 0) <= (other.first() else 0)))
 }
 
 // Lower is better, and each part matters only when those before it are equal.
@@ -276,6 +277,11 @@ spec fn rank_of(outlook: Outlook, goals: Goals, plan: [Quality]) -> (Int, Int, I
     max(goals.reserve.micros() - outlook.level_after(plan), 0),
     -score_of(outlook, goals, plan),
   )
+}
+
+// An outcome's fields, in the form that `rank_of` gives.
+spec fn Outcome.rank(self) -> (Int, Int, Int, Int, Int) {
+  (@stall, @stalled_bytes, @chunks_above_cap, @short_of_reserve, -@score)
 }
 
 spec fn score_of(outlook: Outlook, goals: Goals, plan: [Quality]) -> Int {
@@ -308,25 +314,19 @@ spec fn steps_of(goals: Goals, plan: [Quality]) -> Int {
 spec fn is_leading(
   outlook: Outlook,
   goals: Goals,
-  least: [Quality],
+  baseline: [Quality],
   best: [Quality],
   outcome: Outcome,
 ) -> Bool {
   outlook.is_plan(best)
-    and is_contender(outlook, goals, least, best)
-    and (
-      outcome.stall,
-      outcome.stalled_bytes,
-      outcome.chunks_above_cap,
-      outcome.short_of_reserve,
-      -outcome.score,
-    ) == rank_of(outlook, goals, best)
+    and is_contender(outlook, goals, baseline, best)
+    and outcome.rank() == rank_of(outlook, goals, best)
 }
 
 spec fn wins_up_to(
   outlook: Outlook,
   goals: Goals,
-  least: [Quality],
+  baseline: [Quality],
   best: [Quality],
   first: Int,
   second: Int,
@@ -336,9 +336,9 @@ spec fn wins_up_to(
     every at in 1..=other.size {
       if outlook.is_plan(other)
           and switches_at(other, at)
-          and is_allowed(goals.cap, least, other)
+          and is_allowed(goals.cap, baseline, other)
           and (other[0], other[other.size - 1], at) < (first, second, switch_at) {
-        wins(outlook, goals, least, best, other)
+        wins(outlook, goals, baseline, best, other)
       }
     }
   }

@@ -44,7 +44,7 @@ test "a long chunk gets the quality before a short one" {
   expect plan_for([usual, long], 4s, switch_cost: 0) == [1, 2]
 }
 
-test "if plans tie, the smallest wins" {
+test "if plans tie, the baseline wins" {
   // With no duration there's nothing to gain, so every plan that's in time is as good.
   instant = Chunk { duration: 0s, sizes: [2_000, 1_000, 4_000] }
   expect plan_for([instant, instant], 1m) == [1, 1]
