@@ -12,7 +12,7 @@ import ./forecast { Forecast }
 import ./outlook { Outlook, is_within, saves_bytes }
 import ./planner { Goals, best_plan, is_best }
 import ./stream { Cap, Stream, are_playable, no_cap, total_micros }
-import ./throughput { micros_to_fetch, transfer_micros }
+import ./throughput { longest_micros, micros_to_fetch, to_duration, transfer_micros }
 
 pub type ByteCount = throughput.ByteCount
 
@@ -31,7 +31,8 @@ pub data Options {
   // How many chunks a plan covers.
   horizon: Horizon = 5,
 
-  // How many downloads the forecast and its errors are taken from.
+  // How many downloads the forecast and its errors are taken from. It's also how many unmeasured
+  // chunks it takes for a forecast that's under `first_guess` to be forgotten.
   history: History = 5,
 
   // What a plan should leave in the buffer at its end. If none can, the nearest to it is chosen.
@@ -297,6 +298,9 @@ pub fn Chooser.report(edit self, bytes: Int, elapsed: Duration, request: Request
 
 // Reports the download's final totals, and adds its chunk to the buffer. The bytes needn't match
 // the listed size, which is often an estimate.
+//
+// With no time, as for a cached chunk, or with no bytes, the chunk is buffered but unmeasured. It
+// stays out of the forecast, and counts toward forgetting a low one (see `Options.history`).
 pub fn Chooser.finish(edit self, bytes: Int, elapsed: Duration, request: Request? = none)
     fails Misuse {
   claim succeeds == ((old self).can_report(bytes, elapsed) and not (old self).is_stale(request))
@@ -391,7 +395,8 @@ pub fn Chooser.seek(edit self, target: Duration) -> Seek fails OutsideStream {
 }
 
 // Sets the highest quality to choose from now on. To lift the cap, pass the best quality or more.
-// A quality above it is only chosen if it's smaller than any within it, and that saves stalling.
+// A plan only goes above it if no plan within it is as safe. It may then do so for any chunk whose
+// smallest size is smaller than all those within the cap, even where that saves no stalling.
 pub fn Chooser.set_cap(edit self, quality: Int) fails Misuse {
   claim fails == (quality < 0)
   claim if fails { identical(self, old self) } else { @cap == quality }
@@ -468,14 +473,4 @@ fn Chooser.goals(self) -> Goals {
     switch_cost: @options.switch_cost,
     cap: @cap,
   }
-}
-
-// The longest Duration is about 36,000 years. A prediction that's longer is shown as that, but is
-// compared exactly.
-const longest_micros = 1 << 60
-
-fn to_duration(micros: i128) -> Duration {
-  require micros >= 0
-
-  Int(min(micros, longest_micros)) * 1us
 }

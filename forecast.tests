@@ -1,4 +1,5 @@
 import ./download { Download, Request }
+import ./throughput { longest_micros }
 
 // Takes in a download that ended with these totals, and had no latency.
 fn Forecast.end_download(edit self, bytes: ByteCount, elapsed: Span) {
@@ -73,7 +74,7 @@ test "after `history` unmeasured chunks, just a forecast that's under the first 
 test "the largest numbers don't overflow" {
   var forecast = after([(Int.max_value(), 1us)])
   expect forecast.discounted() == Int.max_value()
-  forecast.end_download(0, (1 << 60) * 1us)
+  forecast.end_download(0, longest_micros * 1us)
   expect forecast.expected() == 7_999_999 and forecast.discounted() == 1
 }
 

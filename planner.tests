@@ -86,7 +86,7 @@ test "a smaller size above the cap is taken to avoid a stall, but not to keep th
   expect plan_for([odd], 3s - 1us, cap: 1) == [2]
 }
 
-test "a plan that has to go above the cap does so for as few chunks as it can" {
+test "of the safest plans that are examined, the one with the fewest chunks above the cap wins" {
   expect plan_for([odd, usual, usual], 1s, cap: 1) == [2, 1, 1]
   expect plan_for([odd, odd, odd], 4s, cap: 0) == [0, 0, 2]
 }

@@ -1,6 +1,6 @@
 // The chunks of a stream, where playback stands in it, and where the buffer ends.
 
-import ./throughput { Span }
+import ./throughput { Span, longest_micros }
 
 // `sizes` has the chunk's size in bytes at each quality, from the worst quality to the best. A
 // better quality may happen to be smaller, as it sometimes is in variable-bitrate video.
@@ -215,5 +215,5 @@ pub spec fn are_sound(chunks: [Chunk], quality_count: Int) -> Bool {
 // Whether the chunks all have the same qualities, and a total duration that a Duration can hold.
 pub spec fn are_playable(chunks: [Chunk]) -> Bool {
   first = chunks.first() else return true
-  are_sound(chunks, first.sizes.size) and total_micros(chunks) <= 1 << 60
+  are_sound(chunks, first.sizes.size) and total_micros(chunks) <= longest_micros
 }

@@ -25,13 +25,13 @@ test "a bad chunk is named" {
   expect Stream([chunk(1s), Chunk { duration: 1s, sizes: [1] }]) fails :different_qualities(1)
   expect Stream([chunk(1s), Chunk { duration: 1s, sizes: [1, -1] }]) fails :negative_size(1)
   expect Stream([chunk(1s), chunk(-1us)]) fails :negative_duration(1)
-  expect Stream([chunk((1 << 60) * 1us), chunk(1us)]) fails :ends_too_late(1)
+  expect Stream([chunk(longest_micros * 1us), chunk(1us)]) fails :ends_too_late(1)
 }
 
 test "odd streams that have a meaning are accepted" {
   expect Stream([]).is_downloaded()
   expect Stream([Chunk { duration: 0s, sizes: [5, 0, 3] }]).quality_count == 3
-  expect Stream([chunk((1 << 60) * 1us)]).length.micros() == 1 << 60
+  expect Stream([chunk(longest_micros * 1us)]).length.micros() == longest_micros
 }
 
 expect "{BadChunk.no_sizes(0)}" == "chunk 0 has no sizes"

@@ -2,6 +2,9 @@
 
 pub const micros_per_second = 1_000_000
 
+// The longest Duration, which is about 36,000 years.
+pub const longest_micros = 1 << 60
+
 // Bytes per second. It's never 0, so that even on a dead link a smaller download is predicted to
 // finish before a larger one.
 pub type Throughput = Int where it >= 1
@@ -35,6 +38,13 @@ pub fn bytes_in(time: Span, throughput: Throughput) -> i128 {
   claim result * micros_per_second <= time.micros() * throughput < (result + 1) * micros_per_second
 
   i128(time.micros()) * throughput / micros_per_second
+}
+
+// Shows a predicted time, as the longest Duration if it's longer. Compare such times before this.
+pub fn to_duration(micros: i128) -> Duration {
+  require micros >= 0
+
+  Int(min(micros, longest_micros)) * 1us
 }
 
 // The claims are written in terms of these definitions.

@@ -8,3 +8,6 @@ expect transfer_micros(1, 3) == 333_334
 expect transfer_micros(Int.max_value(), 1) == i128(Int.max_value()) * 1_000_000
 
 expect bytes_in(1.5s, 1_001) == 1_501
+
+expect Duration.checked_from_micros(longest_micros) is not none
+expect Duration.checked_from_micros(longest_micros + 1) is none

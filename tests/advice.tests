@@ -1,7 +1,7 @@
 // When a download is abandoned, and what replaces it.
 
 import chooser { Advice, Chooser, Chunk, Options, Request }
-import ./helpers { SteadyLink, fetch, fetching_last_chunk, tick, video_sizes }
+import ./helpers { SteadyLink, fetch, fetching_last_chunk, longest_duration, tick, video_sizes }
 
 test "a download that would stall is swapped for the best one that wouldn't" {
   var chooser = fetching_last_chunk(video_sizes, 4.5s)
@@ -77,9 +77,9 @@ test "times that are too long for a Duration are shown as the longest, but compa
   var chooser = Chooser([Chunk { duration: 1s, sizes: [1 << 61, 1 << 62] }])
   _ = chooser.start_at(1)
   chooser.report(0, 1s)
-  longest = (1 << 60) * 1us
   replacement = Request { chunk: 0, quality: 0, size: 1 << 61 }
-  expect chooser.advice() == Advice { replacement, finishes_in: longest, instead_of: longest }
+  expect chooser.advice()
+    == Advice { replacement, finishes_in: longest_duration, instead_of: longest_duration }
 }
 
 test "a download that's past its listed size is kept, even if there's an empty size to go to" {

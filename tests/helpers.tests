@@ -2,6 +2,9 @@
 
 import chooser { Chooser, Chunk, Options, Quality, Seek }
 
+// A time that's too long for a Duration becomes the longest one.
+pub const longest_duration = Duration.from_seconds(Int.max_value())
+
 pub const video_sizes: List<Int> = [200_000, 400_000, 800_000]
 
 // Chunks of two seconds, at 100, 200 and 400 kB a second.

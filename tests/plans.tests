@@ -1,7 +1,7 @@
 // Plans, the requests that follow from them, and how long to wait before the next.
 
 import chooser { Chooser, Chunk, Options, Plan, Request }
-import ./helpers { fetch, video }
+import ./helpers { fetch, longest_duration, video }
 
 test "a stream starts small, and climbs to the best quality on a fast link" {
   var chooser = Chooser(video(4))
@@ -58,7 +58,7 @@ test "an empty stream has nothing to fetch" {
 test "stalls that are too long for a Duration still aren't taken to be equal" {
   huge = Chunk { duration: 1s, sizes: [Int.max_value() - 1, Int.max_value()] }
   chooser = Chooser([huge, huge], Options { first_guess: 1, horizon: Int.max_value() })
-  expect chooser.plan() == Plan { qualities: [0, 0], stall: (1 << 60) * 1us }
+  expect chooser.plan() == Plan { qualities: [0, 0], stall: longest_duration }
 }
 
 test "wait is how far the buffer is over max_buffer" {

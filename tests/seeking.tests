@@ -3,7 +3,7 @@
 import chooser { Advice, Chooser, Chunk, Options, OutsideStream, Plan, Request }
 import ./helpers {
   SmallChunk, chunks_from, dropped, film_after_downloads, film_before_chunk_5,
-  film_fetching_chunk_5, first_wanted, jumped, moved, starts_of, video,
+  film_fetching_chunk_5, first_wanted, jumped, longest_duration, moved, starts_of, video,
 }
 
 // These take the end of the film's buffer to 48s.
@@ -91,8 +91,10 @@ test "keep_behind counts from the furthest place that playback has stood, even b
 }
 
 test "a replay from what's held leaves a downloaded stream downloaded" {
-  var chooser =
-    film_after_downloads(List.filled(40, (1_000_000, 1s)), Options { keep_behind: (1 << 60) * 1us })
+  var chooser = film_after_downloads(List.filled(40, (1_000_000, 1s)), Options {
+    keep_behind: longest_duration,
+  })
+
   chooser.consume(160s)
   expect chooser.seek(0s) == moved and chooser.buffered() == 160s and chooser.start() is none
 }
@@ -128,11 +130,10 @@ test "the shortest and the longest streams can be sought in" {
   var chooser = new_with_durations([])
   expect chooser.seek(0s) == moved and chooser.is_downloaded()
 
-  longest = (1 << 60) * 1us
-  chooser = new_with_durations([longest])
-  expect chooser.seek(longest - 1us) == jumped and chooser.start()?.chunk == 0
+  chooser = new_with_durations([longest_duration])
+  expect chooser.seek(longest_duration - 1us) == jumped and chooser.start()?.chunk == 0
   chooser.finish(100, 1s)
-  expect chooser.downloaded() == longest and chooser.buffered() == 1us
+  expect chooser.downloaded() == longest_duration and chooser.buffered() == 1us
 }
 
 test "dragging the slider leaves the forecast alone" {
