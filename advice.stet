@@ -73,7 +73,8 @@ fn Chooser.is_ready_to_judge(self, running: Download) -> Bool {
 fn Chooser.is_late(self, micros_left: i128) -> Bool { micros_left > @buffered().micros() }
 
 // Planning is slow. Its choice is sooner whenever any size is, so the smallest settles that.
-fn Chooser.is_any_size_sooner(self, micros_left: i128, recent: Throughput) -> Bool {
+// It's inline because it may run after every report.
+inline fn Chooser.is_any_size_sooner(self, micros_left: i128, recent: Throughput) -> Bool {
   proved require not @is_downloaded()
 
   smallest = @stream.chunks[@stream.next].sizes.min() else panic("every chunk has a size")
