@@ -3,9 +3,9 @@
 ## Rules that must always hold
 1. I'm never given a plan that's predicted to stall when another plan would avoid stalling. That
    goes for the plan behind a replacement too. The spec's "short sequences of choices" are those
-   that change quality at most once, and the one that takes each chunk at its smallest, since all of
-   them would be qualities^horizon. No sequence at all stalls less than that last one. With a cap,
-   it takes each chunk's smallest within the cap, so long as that's as safe (rule 8).
+   that change quality at most once, and the baseline, which takes each chunk at its smallest, since
+   all of them would be qualities^horizon. No sequence at all stalls less than the baseline. With a
+   cap, it takes each chunk's smallest within the cap, so long as that's as safe (rule 8).
 2. The time until my first chunk arrives counts as a stall, so my stream always begins with that
    chunk's smallest size, unless I name a quality.
 3. My download is abandoned only for a smaller one that's predicted to finish sooner.
@@ -19,7 +19,7 @@
    no gap and no time counted twice.
 6. My forecast is at most the average of the downloads that it remembers, and never lower than the
    slowest of them. For both, a download's time leaves out its latency. Larger errors for the same
-   downloads never give a higher forecast, though a lower one may lead to a plan that starts higher.
+   downloads never give a higher forecast.
 7. Once `history` chunks have finished unmeasured, with no download going into the forecast since
    the first, my forecast isn't under `first_guess`. A chunk is unmeasured if it finishes with no
    time or no bytes.
@@ -39,21 +39,16 @@
   microsecond.
 - The reserve shrinks to the length of the stream that's left after the plan, so the last chunks may
   spend it.
-- Empty streams, empty chunks and chunks with no duration are accepted. Negative numbers, uneven
-  lists of sizes and a stream that's longer than a Duration are refused.
+- Empty streams, empty chunks and chunks with no duration are accepted.
 - The size in a request that I name is ignored. A call that names one that isn't running gets that
   failure even if its totals are wrong too.
 - A download may end with more or fewer bytes than were listed.
 - A forecast that was too low counts as an error, just as one that was too high does. `first_guess`
   counts as neither.
-- A download that's canceled with no time, or dropped by a jump, neither counts as an unmeasured
-  chunk nor starts their count again.
-- Throughput is never taken to be under a byte a second. A predicted time that's too long for a
+- Throughput is never taken to be under a byte a second. A plan's stall that's too long for a
   Duration is shown as the longest one.
 - A download that has had no bytes is never abandoned until `restart_delay` has passed, even if
   `grace` is shorter.
-- A canceled or abandoned download has latency like any other, if some bytes came. A plan adds
-  latency to an empty chunk too. A forecast that forgets its downloads forgets their latency.
 - A download that `start_at` began can be advised against like any other.
 - Playback has stood at a seek's target, even if I play nothing there. So a seek forward within my
   buffer lets go of all that's more than `keep_behind` before it.
